@@ -45,6 +45,21 @@ pub fn regular(sides: Size, radius: F64) -> List<Point> {
   })
 }
 
+// Returns each corner with the one that follows it.
+pub fn sides<T: Copy>(polygon: [T]) -> List<(T, T)> {
+  List.filled_by(polygon.size, at => (polygon[at], polygon[(at + 1) % polygon.size]))
+}
+
+// Returns the distance between the two farthest corners.
+pub fn diameter(polygon: [Point]) -> F64 {
+  var longest = 0.0
+  for a in polygon {
+    for b in polygon { longest = max(longest, (a - b).length()) }
+  }
+
+  longest
+}
+
 test "a hull leaves out points that are inside, repeated or along a side" {
   square = [vec2(2.0, 2.0), vec2(0.0, 2.0), vec2(0.0, 0.0), vec2(2.0, 0.0)]
   extras = [vec2(1.0, 1.0), vec2(1.0, 2.0), vec2(2.0, 2.0), vec2(0.0, 0.5)]

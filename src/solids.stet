@@ -42,10 +42,7 @@ fn face_through(corners: [Vector], a: Vector, b: Vector, c: Vector) -> Face? {
   Face { corners: order.map(index => on_face[index]), normal }
 }
 
-// Returns each corner with the one that follows it.
-pub fn Face.edges(self) -> List<(Vector, Vector)> {
-  List.filled_by(@corners.size, at => (@corners[at], @corners[(at + 1) % @corners.size]))
-}
+pub fn Face.edges(self) -> List<(Vector, Vector)> { flat.sides(@corners) }
 
 pub fn center(points: [Vector]) -> Vector {
   var total = vec3(0.0, 0.0, 0.0)

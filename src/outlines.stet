@@ -1,0 +1,126 @@
+// Flat shapes as a student sees them among the choices. All are equally wide, so that size is no
+// clue. They're kept on a grid of whole numbers, where comparing them involves no rounding error.
+import vectors { vec2 }
+import ./flat { Point }
+
+// The grid steps between an outline's two farthest corners. This is about 25 mm on the page.
+pub const width = 1000
+
+const shortest_side = 160
+const least_bulge = 60  // How far a corner has to stand out from the line between its neighbors.
+
+// Two outlines look alike unless some distance between corners differs by more than this. It's
+// just small enough to tell a square from the rectangle through a cube's opposite edges.
+pub const tolerance = 120
+
+type Coordinate = Int where -width <= it <= width
+pub data Corner { x: Coordinate, y: Coordinate }
+
+pub type Outline { pub readonly corners: List<Corner> }
+  claim @corners.size >= 3
+  // Every side is long enough to see, and so is the turn at every corner.
+  claim every at in 0..@corners.size {
+    is_readable(
+      @corners[at],
+      @corners[(at + 1) % @corners.size],
+      @corners[(at + 2) % @corners.size],
+    )
+  }
+
+// Scales a counterclockwise polygon to the standard width, and rests it on its longest side so
+// that the way it's turned is no clue either. Returns none if it would be hard to read.
+pub fn Outline.of(polygon: [Point]) -> Outline? {
+  claim if result is some(outline) { outline.corners.size == polygon.size }
+
+  count = polygon.size
+  if count < 3 { return none }
+  corners = try on_grid(polygon)
+  for at in 0..count {
+    if not is_readable(corners[at], corners[(at + 1) % count], corners[(at + 2) % count]) {
+      return none
+    }
+  }
+
+  Outline { corners }
+}
+
+// Returns none if the polygon has no extent.
+fn on_grid(polygon: [Point]) -> List<Corner>? {
+  claim if result is some(corners) { corners.size == polygon.size }
+
+  (start, end) = try flat.sides(polygon).max_by(((from, to)) => (to - from).length())
+  along = try (end - start).normalize()
+  scale = F64(width) / flat.diameter(polygon)
+  polygon.map(point => {
+    placed = vec2(along.dot(point - start), along.cross(point - start)) * scale
+    Corner { x: nearest_step(placed.x), y: nearest_step(placed.y) }
+  })
+}
+
+fn nearest_step(length: F64) -> Coordinate {
+  length.round().to_int(-width, width) else panic("no corner is farther off than the width")
+}
+
+// Checks the side from `a` to `b`, and the left turn at `b`.
+fn is_readable(a: Corner, b: Corner, c: Corner) -> Bool {
+  double_area = (b.x - a.x) * (c.y - b.y) - (b.y - a.y) * (c.x - b.x)
+  distance(a, b) >= shortest_side and double_area >= least_bulge * distance(a, c)
+}
+
+fn distance(a: Corner, b: Corner) -> Int {
+  ((a.x - b.x) * (a.x - b.x) + (a.y - b.y) * (a.y - b.y)).isqrt()
+}
+
+pub fn Outline.points(self) -> List<Point> {
+  @corners.map(corner => vec2(F64(corner.x), F64(corner.y)))
+}
+
+// Two polygons have the same shape if their corners can be paired off, from any start and in
+// either direction, so that all their distances agree. Turning or flipping changes no distance.
+pub spec fn same_shape(a: Outline, b: Outline) -> Bool {
+  a.corners.size == b.corners.size and any start in 0..a.corners.size {
+    agree(a.corners, b.corners, start, 1) or agree(a.corners, b.corners, start, -1)
+  }
+}
+
+spec fn agree(a: [Corner], b: [Corner], start: Int, step: Int) -> Bool {
+  a.size == b.size and every i in 0..a.size {
+    every j in 0..a.size {
+      -tolerance
+        <= distance(a[i], a[j]) - distance(
+          b[(start + step * i).floor_mod(b.size)],
+          b[(start + step * j).floor_mod(b.size)],
+        )
+        <= tolerance
+    }
+  }
+}
+
+pub fn Outline.looks_like(self, other: Outline) -> Bool {
+  claim result == same_shape(self, other)
+
+  if @corners.size != other.corners.size { return false }
+  for start in 0..@corners.size {
+    if fits(@corners, other.corners, start, 1) or fits(@corners, other.corners, start, -1) {
+      return true
+    }
+  }
+
+  false
+}
+
+// Compares `a` with `b`, which is read from `start`, forward or backward.
+fn fits(a: [Corner], b: [Corner], start: Size, step: Int) -> Bool {
+  require a.size == b.size, step == 1 or step == -1
+  claim result == agree(a, b, start, step)
+
+  for i in 0..a.size {
+    for j in 0..a.size {
+      paired =
+        distance(b[(start + step * i).floor_mod(b.size)], b[(start + step * j).floor_mod(b.size)])
+      if (distance(a[i], a[j]) - paired).abs() > tolerance { return false }
+    }
+  }
+
+  true
+}
