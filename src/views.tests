@@ -1,0 +1,22 @@
+import random
+import ./catalog { Kind }
+
+fn level_cut_of_cube() -> Cut {
+  var rng = random.new(1)
+  Cut(Kind.cube.build(edit rng), Plane(0, 0, 0.1))
+}
+
+test "a cube's silhouette is a square from the front, and a hexagon from above a corner" {
+  corners = level_cut_of_cube().solid.corners
+  expect View(0, 0).silhouette(corners).size == 4
+  expect View(25, 30).silhouette(corners).size == 6
+}
+
+test "a view is refused if it hides the cut, gives it away or muddles the solid" {
+  cut = level_cut_of_cube()
+  expect View(25, 30).shows_clearly(cut)
+  expect not View(10, 30).shows_clearly(cut)
+  expect not View(60, 30).shows_clearly(cut)
+  expect not View(25, 2).shows_clearly(cut)   // The side faces are edge on.
+  expect not View(35, 45).shows_clearly(cut)  // The nearest corner hides the farthest.
+}
