@@ -1,6 +1,6 @@
 // Convex solids, built from their corners. The z axis points up.
 import vectors { Vec3, vec2, vec3 }
-import ./flat { rounding }
+import ./flat { Point, rounding }
 
 pub type Vector = Vec3<F64>
 
@@ -36,13 +36,20 @@ fn face_through(corners: [Vector], a: Vector, b: Vector, c: Vector) -> Face? {
   if corners.any(corner => normal.dot(corner - a) > rounding) { return none }
 
   on_face = corners.filter(corner => normal.dot(corner - a) >= -rounding)
-  across = try (b - a).normalize()
-  up = normal.cross(across)
-  order = flat.hull_indexes(on_face.map(corner => vec2(across.dot(corner), up.dot(corner))))
+  order = flat.hull_indexes(seen_along(normal, on_face))
   Face { corners: order.map(index => on_face[index]), normal }
 }
 
 pub fn Face.edges(self) -> List<(Vector, Vector)> { flat.sides(@corners) }
+
+// Returns the face's true shape.
+pub fn Face.polygon(self) -> List<Point> { seen_along(@normal, @corners) }
+
+fn seen_along(normal: Vector, points: [Vector]) -> List<Point> {
+  across = normal.unit_perpendicular() else panic("a normal isn't zero")
+  up = normal.cross(across)
+  points.map(point => vec2(across.dot(point), up.dot(point)))
+}
 
 pub fn center(points: [Vector]) -> Vector {
   var total = vec3(0.0, 0.0, 0.0)

@@ -1,0 +1,39 @@
+// The common mistakes that wrong choices come from.
+import ./cuts { Cut }
+import ./flat { Point }
+import ./views { View }
+
+// The explanation is what the key says about a choice that came from this mistake.
+pub table Mistake  | explanation: Str {
+  foreshortened    | "the cut as it looks in the picture, foreshortened"
+  silhouette       | "the solid's silhouette in the picture"
+  front_silhouette | "the solid's silhouette from the front"
+  ignored_slant    | "the cut seen from above, with its slant ignored"
+  face             | "a face of the solid, and not the cut"
+  evened_out       | "the cut with its sides and angles made equal"
+  missed_face      | "a side too few: a crossed face was missed"
+  extra_face       | "a side too many: an extra face was counted"
+}
+
+// Returns the counterclockwise polygons that a student who makes this mistake might expect. They
+// needn't be readable, or even wrong: a level cut of a prism really is one of its faces.
+pub fn Mistake.polygons(self, cut: Cut, view: View) -> List<List<Point>> {
+  true_shape = cut.outline.points()
+  count = true_shape.size
+  match self {
+    :foreshortened => [view.silhouette(cut.corners())]
+    :silhouette => [view.silhouette(cut.solid.corners)]
+    :front_silhouette => [View(0, 0).silhouette(cut.solid.corners)]
+    :ignored_slant => [View(90, 0).silhouette(cut.corners())]
+    :face => cut.solid.faces.map(face => face.polygon())
+    :evened_out => [flat.regular(count, 1.0)]
+    :missed_face => List.filled_by(count, at => true_shape[..at] + true_shape[at + 1..])
+    :extra_face => List.filled_by(count, at => with_corner_clipped(true_shape, at))
+  }
+}
+
+fn with_corner_clipped(polygon: [Point], at: Size) -> List<Point> {
+  before = polygon[(at - 1).floor_mod(polygon.size)]
+  after = polygon[(at + 1) % polygon.size]
+  polygon[..at] + [polygon[at].mix(before, 0.35), polygon[at].mix(after, 0.35)] + polygon[at + 1..]
+}
