@@ -96,6 +96,13 @@ spec fn agree(a: [Corner], b: [Corner], start: Int, step: Int) -> Bool {
   }
 }
 
+pub proof fn has_its_own_shape(outline: Outline) {
+  claim same_shape(outline, outline)
+
+  prove every at in 0..outline.corners.size { at.floor_mod(outline.corners.size) == at }
+  prove agree(outline.corners, outline.corners, 0, 1)
+}
+
 pub fn Outline.looks_like(self, other: Outline) -> Bool {
   claim result == same_shape(self, other)
 

@@ -1,0 +1,21 @@
+import ./catalog { Kind }
+import ./planes { Plane }
+
+fn ask_about_cube(plane: Plane, seed: Int) -> Question {
+  var rng = random.new(seed)
+  cut = Cut(Kind.cube.build(edit rng), plane)
+  Question.ask(cut, View(25, 50), edit rng) else panic("a cube has enough wrong choices")
+}
+
+test "mistakes that happen to give the right shape aren't offered" (seed: Int) {
+  question = ask_about_cube(Plane(0, 0, 0.1), seed)
+  mistakes = question.choices.filter_map(choice => choice.mistake)
+  expect mistakes.size == 3 and mistakes.has(:foreshortened)
+  expect not mistakes.any(it => it is :face | :evened_out | :ignored_slant | :front_silhouette)
+}
+
+test "the answer is as likely to be in one place as another" {
+  answers = List.filled_by(400, seed => ask_about_cube(Plane(55, 45, 0.1), seed).answer)
+  position = each(0..4)
+  expect 75 <= answers.count(answer => answer == position) <= 125
+}
