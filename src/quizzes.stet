@@ -1,0 +1,66 @@
+// Makes a quiz's questions from its seed.
+import random { Rng }
+import ./catalog { Kind }
+import ./cuts { Cut }
+import ./grades { Grade }
+import ./planes { Plane, Tilt }
+import ./questions { Question }
+import ./views { View }
+
+// Every solid and tilt succeed at least once in a few hundred attempts, so only a bug gets this
+// far.
+const max_attempts = 100_000
+
+pub type Count = Int where it >= 1, "must be at least 1"
+pub type Kinds = List<Kind> where it.size > 0
+
+// Without a grade, the questions go from easy to hard.
+pub data Quiz { seed: Int, count: Count, grade: Grade?, kinds: Kinds }
+
+// `number` counts from 1.
+pub data Item { number: Int, kind: Kind, question: Question }
+
+pub fn Item.grade(self) -> Grade { Grade.of(@question.cut.plane.tilt) }
+
+// Each question has its own stream of random numbers, so it can be made without the others.
+pub fn Quiz.item(self, index: Int) -> Item {
+  require 0 <= index < @count
+  claim if @grade is some(wanted) { result.grade() == wanted }
+
+  kind = @kind_at(index)
+  grade = @grade else Grade.all[Int(i128(index) * 3 / @count)]
+  var rng = random.stream(@seed, index)
+
+  // The tilt is settled first, or level cuts, which are the easiest to find, would crowd the rest.
+  tilts = grade.tilts()
+  tilt = tilts[rng.below(tilts.size)]
+  for _ in 0..max_attempts {
+    question = attempt(kind, tilt, edit rng) else continue
+    return Item { number: index + 1, kind, question }
+  }
+
+  panic("every solid has fair cuts at every tilt")
+}
+
+// Deals solids from a shuffled deck, so that none comes up again until all have had a turn. The
+// decks take the negative streams, which no question uses.
+fn Quiz.kind_at(self, index: Int) -> Kind {
+  var deck: List<Kind> = copy @kinds
+  var rng = random.stream(@seed, -1 - index / deck.size)
+  rng.shuffle(edit deck)
+  deck[index % deck.size]
+}
+
+// Tries one plane and one view. Returns none if they don't make a fair question.
+fn attempt(kind: Kind, tilt: Tilt, edit rng: Rng) -> Question? {
+  claim if result is some(question) { question.cut.plane.tilt == tilt }
+
+  solid = kind.build(edit rng)
+  step = if Grade.of(tilt) == :easy or rng.chance(0.5) { kind.square_degrees } else { 1 }
+  heading = step * rng.below(360 / step)
+  cut = Cut(solid, Plane(tilt, heading, rng.float() - 0.5)) catch _ { return none }
+
+  view = View(rng.between(18, 30), rng.between(-40, 40))
+  if not view.shows_clearly(cut) { return none }
+  Question.ask(cut, view, edit rng)
+}

@@ -1,0 +1,78 @@
+import vectors { vec2 }
+import ./flat { Point }
+
+fn items(quiz: Quiz) -> List<Item> { List.filled_by(quiz.count, index => quiz.item(index)) }
+
+fn mixed(seed: Int, count: Count) -> Quiz {
+  Quiz { seed, count, grade: none, kinds: copy Kind.all }
+}
+
+test "every solid has fair cuts at every tilt, and they're easy to find" {
+  kind = each(Kind.all)
+  var rng = random.new(1)
+  for tilt in Grade.all.flat_map(grade => grade.tilts()) {
+    var attempts = 0, found = 0
+    while found < 5 {
+      attempts += 1
+      expect attempts <= 1500
+      if attempt(kind, tilt, edit rng) is not none { found += 1 }
+    }
+  }
+}
+
+// A second opinion on likeness, which really does turn and flip. It centers both polygons, scales
+// them alike and lays one on the other in every way. The closest fit is 1 for the same shape.
+fn closest_fit(a: [Point], b: [Point]) -> F64 {
+  if a.size != b.size { return 0.0 }
+  target = standardized(a)
+  flipped = b.reversed().map(point => vec2(-point.x, point.y))
+  var best = 0.0
+  for moving in [standardized(b), standardized(flipped)] {
+    for start in 0..a.size {
+      var overlap = vec2(0.0, 0.0)
+      for at, point in target {
+        paired = moving[(start + at) % a.size]
+        overlap += vec2(point.dot(paired), point.cross(paired))
+      }
+
+      best = max(best, overlap.length())
+    }
+  }
+
+  best
+}
+
+fn standardized(polygon: [Point]) -> List<Point> {
+  var middle = vec2(0.0, 0.0), spread = 0.0
+  for point in polygon { middle += point / F64(polygon.size) }
+  for point in polygon { spread += (point - middle).length_squared() }
+  polygon.map(point => (point - middle) / spread.sqrt())
+}
+
+test "only the answer can be laid on the cut that's in the solid" (seed: Int) {
+  for item in items(mixed(seed, 3)) {
+    cut = item.question.cut
+    in_solid = cut.corners().map(corner => cut.plane.flatten(corner))
+    for at, choice in item.question.choices {
+      fit = closest_fit(in_solid, choice.outline.points())
+      expect if at == item.question.answer { fit > 0.99999 } else { fit < 0.998 }
+    }
+  }
+}
+
+test "a mixed quiz goes from easy to hard" {
+  expect items(mixed(1, 8)).map(item => item.grade().name).join(" ")
+    == "easy easy easy medium medium medium hard hard"
+  expect mixed(1, Int.max_value()).item(Int.max_value() - 1).grade() == :hard
+}
+
+test "no solid comes up again until all have had a turn" (seed: Int) {
+  quiz = mixed(seed, 100)
+  dealt = List.filled_by(2 * Kind.all.size, index => quiz.kind_at(index))
+  for round in dealt.chunks(Kind.all.size) { expect Kind.all.all(kind => round.has(kind)) }
+}
+
+test "a seed repeats its questions, and another seed doesn't" {
+  expect items(mixed(5, 3)) == items(mixed(5, 3))
+  expect items(mixed(5, 3)) != items(mixed(6, 3))
+}
