@@ -1,4 +1,5 @@
 // Cuts a solid with a plane.
+import ./flat { Point }
 import ./outlines { Outline }
 import ./planes { Plane }
 import ./solids { Face, Solid, Vector }
@@ -55,6 +56,9 @@ pub fn Cut.new(solid: Solid, plane: Plane) -> Cut {
 }
 
 pub fn Cut.corners(self) -> List<Vector> { @sides.map(side => side.from) }
+
+// Returns the cut as it lies in its plane, at its real size.
+pub fn Cut.polygon(self) -> List<Point> { @sides.map(side => @plane.flatten(side.from)) }
 
 fn is_crossed(face: Face, plane: Plane) -> Bool {
   face.corners.any(corner => plane.height(corner) > 0.0)

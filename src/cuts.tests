@@ -1,7 +1,7 @@
 import random
 import vectors { vec2 }
 import ./catalog { Kind }
-import ./flat { Point, rounding }
+import ./flat { rounding }
 import ./planes { Tilt }
 
 fn built(kind: Kind) -> Solid {

@@ -51,10 +51,8 @@ fn standardized(polygon: [Point]) -> List<Point> {
 
 test "only the answer can be laid on the cut that's in the solid" (seed: Int) {
   for item in items(mixed(seed, 3)) {
-    cut = item.question.cut
-    in_solid = cut.corners().map(corner => cut.plane.flatten(corner))
     for at, choice in item.question.choices {
-      fit = closest_fit(in_solid, choice.outline.points())
+      fit = closest_fit(item.question.cut.polygon(), choice.outline.points())
       expect if at == item.question.answer { fit > 0.99999 } else { fit < 0.998 }
     }
   }
