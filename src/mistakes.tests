@@ -1,5 +1,4 @@
 import random
-import vectors { vec2 }
 import ./catalog { Kind }
 import ./outlines { Outline }
 import ./planes { Plane }
