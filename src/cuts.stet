@@ -77,7 +77,7 @@ fn side_on(face: Face, plane: Plane) -> Side {
 }
 
 // Both of an edge's faces pass its ends in this order, so that they get exactly the same point.
-fn crossing(plane: Plane, below: Vector, above: Vector) -> Vector {
+pub fn crossing(plane: Plane, below: Vector, above: Vector) -> Vector {
   below.mix(above, plane.height(below) / (plane.height(below) - plane.height(above)))
 }
 
