@@ -60,6 +60,19 @@ pub fn diameter(polygon: [Point]) -> F64 {
   longest
 }
 
+// Returns the middle and the size of the smallest upright rectangle around the points.
+pub fn bounds(points: [Point]) -> (Point, Point) {
+  require not points.is_empty()
+
+  var low = points[0], high = points[0]
+  for point in points {
+    low = low.min(point)
+    high = high.max(point)
+  }
+
+  ((low + high) / 2.0, high - low)
+}
+
 test "a hull leaves out points that are inside, repeated or along a side" {
   square = [vec2(2.0, 2.0), vec2(0.0, 2.0), vec2(0.0, 0.0), vec2(2.0, 0.0)]
   extras = [vec2(1.0, 1.0), vec2(1.0, 2.0), vec2(2.0, 2.0), vec2(0.0, 0.5)]

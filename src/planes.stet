@@ -31,6 +31,18 @@ pub fn Plane.height(self, point: Vector) -> F64 { @normal.dot(point) - @offset }
 // Returns where the point appears to someone who looks straight down on the plane.
 pub fn Plane.flatten(self, point: Vector) -> Point { vec2(@across.dot(point), @up.dot(point)) }
 
+// Returns the point of the plane that flattens to this one.
+pub fn Plane.lift(self, point: Point) -> Vector {
+  @normal * @offset + @across * point.x + @up * point.y
+}
+
+test "lifting a point puts it on the plane" (tilt: Tilt, heading: u16) {
+  plane = Plane(tilt, heading, 0.3)
+  lifted = plane.lift(vec2(1.0, -2.0))
+  expect plane.height(lifted).abs() < flat.rounding
+  expect (plane.flatten(lifted) - vec2(1.0, -2.0)).length() < flat.rounding
+}
+
 test "a plane at tilt 0 is level, and one at 90 is upright" {
   point = vec3(1.0, 2.0, 3.0)
   expect Plane(0, 0, 0.5).height(point) == 2.5
