@@ -1,13 +1,16 @@
 // The command. Only this module reaches the outside world.
 import cli
+import io
 import ./catalog { Kind }
 import ./grades { Grade }
 import ./names { polygon_name }
+import ./pages { Page, page_count }
 import ./questions { letter }
 import ./quizzes { Count, Item, Quiz }
 
-// Makes a quiz on the cross-sections of solids, and prints its answers.
+// Makes a quiz on the cross-sections of solids. Saves its pages in FOLDER, and prints its answers.
 data Options {
+  folder: cli.File,
   seed: Int?,            // repeat the quiz that has this number
   questions: Count = 8,  // how many questions to ask
   grade: Grade?,         // use only this grade, in place of going from easy to hard
@@ -15,7 +18,11 @@ data Options {
 }
 
 Options is cli.Cli {
-  seed as "-s --seed N", questions as "-n --questions N", grade as "--grade", solids as "--solid"
+  folder as "FOLDER",
+  seed as "-s --seed N",
+  questions as "-n --questions N",
+  grade as "--grade",
+  solids as "--solid"
 }
 
 fn Options.quiz(self) -> Quiz {
@@ -32,10 +39,19 @@ fn answer_line(item: Item) -> Text {
   "{item.number}. {letter(item.question.answer)}  {shape} ({item.kind.title}, {item.grade().name})"
 }
 
+// Only one page is in memory at a time, however long the quiz is.
+fn save_quiz(quiz: Quiz, folder: Path) {
+  io.make_folders(folder)
+  Console.print("Quiz {quiz.seed}")
+  for number in 1..=page_count(quiz) {
+    page = Page(quiz, number)
+    io.save("{folder}/quiz-{number}.svg", page.quiz_svg(), durable: false)
+    for item in page.items { Console.print(answer_line(item)) }
+  }
+}
+
 fn main() -> u8 {
   options = cli.read<Options>("slice") catch e { return cli.report(e) }
-  quiz = options.quiz()
-  Console.print("Quiz {quiz.seed}")
-  for index in 0..quiz.count { Console.print(answer_line(quiz.item(index))) }
+  save_quiz(options.quiz(), options.folder.path()) catch e { return io.report(1, "slice: {e}") }
   0
 }

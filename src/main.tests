@@ -1,5 +1,5 @@
 // These tests run the real main on a simulated machine.
-import server/scenarios { CommandResult, run_command }
+import server/scenarios { CommandResult, read_file, run_command, write_file }
 
 fn with_tool(scene: fn()) { scenarios.run(main, autostart: false, scene) }
 
@@ -11,21 +11,21 @@ test "a seed always gives the same answers" with scenarios {
       2. D  quadrilateral (square pyramid, medium)
       3. B  hexagon (square frustum, hard)
       """
-    expect run_command("--seed 7 -n 3") == CommandResult { stdout: answers + "\n" }
+    expect run_command("out --seed 7 -n 3") == CommandResult { stdout: answers + "\n" }
   })
 }
 
 test "without a seed, it prints the one that it chose" with scenarios {
   with_tool(() => {
-    first = run_command("-n 2")
+    first = run_command("out -n 2")
     seed = first.stdout.lines()[0].trim_prefix("Quiz ")
-    expect run_command("-n 2 --seed {seed}") == first
+    expect run_command("out -n 2 --seed {seed}") == first
   })
 }
 
 test "it keeps to the grade and the solids that are asked for" with scenarios {
   with_tool(() => {
-    printed = run_command("-s 1 -n 6 --grade hard --solid cube --solid square-pyramid").stdout
+    printed = run_command("out -s 1 -n 6 --grade hard --solid cube --solid square-pyramid").stdout
     expect printed.count("(cube, hard)") == 3 and printed.count("(square pyramid, hard)") == 3
   })
 }
@@ -33,8 +33,28 @@ test "it keeps to the grade and the solids that are asked for" with scenarios {
 test "wrong options are refused" with scenarios {
   with_tool(() => {
     for arguments in ["-n 0", "-n -1", "--seed x", "--grade brutal", "--solid sphere"] {
-      refused = run_command(arguments)
+      refused = run_command("out {arguments}")
       expect refused.exit_code == 2 and refused.stdout == ""
     }
+  })
+}
+
+test "it saves a page for every four questions, and a seed repeats them" with scenarios {
+  with_tool(() => {
+    expect run_command("a/b -s 2 -n 5").exit_code == 0 and run_command("c -s 2 -n 5").exit_code == 0
+    for name in ["quiz-1.svg", "quiz-2.svg"] {
+      expect read_file("a/b/{name}") is some(page) and page.starts_with("<svg ")
+      expect read_file("a/b/{name}") == read_file("c/{name}")
+    }
+
+    expect read_file("c/quiz-3.svg") is none
+  })
+}
+
+test "it says so if it can't save" with scenarios {
+  with_tool(() => {
+    write_file("taken", "a file")
+    failed = run_command("taken")
+    expect failed.exit_code == 1 and failed.stdout == "" and failed.stderr.contains("taken")
   })
 }

@@ -4,12 +4,12 @@ set -eu
 
 "$PROGRAM" --help | grep -q usage
 
-"$PROGRAM" --seed 3 > first
-"$PROGRAM" --seed 3 > second
+"$PROGRAM" pages --seed 3 > first
+"$PROGRAM" pages --seed 3 > second
 cmp first second
 test "$(grep -c '^[1-8]\. [A-D] ' first)" = 8
 
 code=0
-"$PROGRAM" --questions 0 2> errors || code=$?
+"$PROGRAM" pages --questions 0 2> errors || code=$?
 test "$code" = 2
 grep -q 'at least 1' errors

@@ -1,0 +1,114 @@
+// Lays questions out on SVG pages, which fit both A4 and Letter paper at 4 units to a millimeter.
+import markup
+import vectors { vec2 }
+import ./figures
+import ./flat { Point }
+import ./grades { Grade }
+import ./outlines { Outline }
+import ./questions { Position, letter }
+import ./quizzes { Item, Quiz }
+import ./svg { Canvas }
+
+const style: Html = embed "style.html"
+
+const rows_per_page = 4
+const header_height = 76
+const row_height = 228
+
+// A row has its picture on the left, and its words and choices in a column on the right.
+const picture_middle: Point = vec2(136.0, 114.0)
+const picture_room: Point = vec2(256.0, 204.0)
+const column_left = 282
+const card_size = 112
+const card_pitch = 119
+const choice_width = 94.0
+
+// `number` counts from 1.
+pub type Page { quiz: Quiz, number: Int, pub readonly items: List<Item> }
+
+pub fn page_count(quiz: Quiz) -> Int { (quiz.count - 1) / rows_per_page + 1 }
+
+pub fn Page.new(quiz: Quiz, number: Int) -> Page {
+  require 1 <= number <= page_count(quiz)
+
+  first = (number - 1) * rows_per_page
+  items = List.filled_by(min(rows_per_page, quiz.count - first), row => quiz.item(first + row))
+  Page { quiz, number, items }
+}
+
+pub fn Page.quiz_svg(self) -> Text {
+  header: Html = """
+    <text x='752' y='34' text-anchor='end'>Name ____________________________</text>
+    <text x='8' y='60'>A flat sheet passes through each solid. Circle the true shape of the cut. It may be turned, flipped or resized.</text>
+    """
+  @document("What the Slice Shows", header, @items.map(item => quiz_row(item)))
+}
+
+fn Page.document(self, title: Str, header: Html, rows: [Html]) -> Text {
+  var placed = List<Html>()
+  for at, row in rows {
+    placed.push("""
+      <g class='row' transform='translate(0 {header_height + at * row_height})'>
+      <line class='divider' x1='8' x2='752'/>
+      {row}</g>
+      """)
+  }
+
+  grades = @quiz.grade?.name else "mixed grades"
+  footer = "Quiz {@quiz.seed} · {@quiz.count.with_noun("question", "questions")} · {grades}"
+  document: Html = """
+    <svg xmlns='http://www.w3.org/2000/svg' width='190mm' height='254mm' viewBox='0 0 760 1016'>
+    <title>{title}</title>
+    {style}<rect width='760' height='1016' fill='white'/>
+    <text class='title' x='8' y='34'>{title}</text>
+    {header}
+    {placed}
+    <text class='small' x='8' y='1006'>{footer}</text>
+    <text class='small' x='752' y='1006' text-anchor='end'>Page {@number} of {page_count(@quiz)}</text>
+    </svg>
+    """
+  document.into_text() + "\n"
+}
+
+fn quiz_row(item: Item) -> Html {
+  question = item.question
+  var parts: List<Html> = [
+    figures.sliced(question.cut, question.view, picture_middle, picture_room),
+    heading(item, "{item.number}. {capitalized(item.kind.title)}"),
+  ]
+
+  for position, choice in question.choices {
+    parts.push(card(position, 60, choice.outline, "card", "#ffe2a0"))
+  }
+
+  Html.join(parts)
+}
+
+fn heading(item: Item, words: Str) -> Html {
+  grade = item.grade()
+  """
+    <text class='heading' x='{column_left}' y='28'>{words}</text>
+    <text class='small' x='752' y='28' text-anchor='end'>{grade.name} {pips(grade)}</text>
+    """
+}
+
+table pips(grade: Grade) -> Str {
+  :easy   => "●○○"
+  :medium => "●●○"
+  :hard   => "●●●"
+}
+
+fn card_left(position: Position) -> Int { column_left + position * card_pitch }
+
+fn card(position: Position, top: Int, outline: Outline, class: Str, fill: Str) -> Html {
+  left = card_left(position)
+  middle = vec2(F64(left + card_size / 2), F64(top + card_size / 2))
+  canvas = Canvas.at_scale(outline.points(), middle, choice_width / F64(outlines.width))
+  """
+    <rect class='{class}' x='{left}' y='{top}' width='{card_size}' height='{card_size}' rx='7'/>
+    {canvas.polygon("choice", fill, outline.points())}
+    <text class='letter' x='{middle.x}' y='{top + card_size + 18}' text-anchor='middle'>{letter(position)}</text>
+    """
+}
+
+fn capitalized(words: Str) -> Text { words[..1].upper_ascii() + words[1..] }
