@@ -10,6 +10,7 @@ import ./svg { Canvas }
 import ./views { View }
 
 const sheet_rulings = 6
+pub const cut_color = "#ff9d7a"
 
 type Painter { view: View, canvas: Canvas }
 
@@ -26,6 +27,39 @@ pub fn sliced(cut: Cut, view: View, middle: Point, room: Point) -> Html {
     painter.hidden_edges(cut.solid.faces),
     painter.cut_line(cut),
   ])
+}
+
+// Draws the two pieces apart, with the face that the cut made in full view.
+pub fn pulled_apart(cut: Cut, view: View, middle: Point, room: Point) -> Html {
+  require 0.0 < view.facing(cut.plane.normal) < 1.0
+
+  below = Piece.of(cut, :below)
+  above = lifted_clear(cut, view)
+  painter = Painter.fitting(view, below.corners() + above.corners(), middle, room)
+  guides = List.filled_by(cut.sides.size, at => {
+    painter.line("guide", below.cap.corners[at], above.cap.corners[cut.sides.size - 1 - at])
+  })
+
+  Html.join([
+    painter.front_faces(below.surface),
+    painter.hidden_edges(below.faces()),
+    painter.polygon("cap", cut_color, below.cap.corners),
+    Html.join(guides),
+    painter.front_faces(above.surface),
+    painter.hidden_edges(above.faces()),
+  ])
+}
+
+// Returns the upper piece, moved straight off the plane until it no longer hides the cut.
+fn lifted_clear(cut: Cut, view: View) -> Piece {
+  piece = Piece.of(cut, :above)
+  face = view.silhouette(cut.corners())
+  var lift = 0.0
+  while flat.overlap(face, view.silhouette(piece.moved(cut.plane.normal * lift).corners())) {
+    lift += 0.05
+  }
+
+  piece.moved(cut.plane.normal * (lift + 0.2))
 }
 
 // The sheet is always a square, which gives the eye a measure of the foreshortening.

@@ -73,6 +73,19 @@ pub fn bounds(points: [Point]) -> (Point, Point) {
   ((low + high) / 2.0, high - low)
 }
 
+// Two counterclockwise convex polygons overlap unless a side of one has the other wholly outside.
+pub fn overlap(a: [Point], b: [Point]) -> Bool { not shuts_out(a, b) and not shuts_out(b, a) }
+
+fn shuts_out(polygon: [Point], points: [Point]) -> Bool {
+  sides(polygon).any(((from, to)) => points.all(point => (to - from).cross(point - from) < 0.0))
+}
+
+test "squares overlap until they're a side's length apart" {
+  square = regular(4, 1.0)
+  expect overlap(square, square.map(corner => corner + vec2(1.4, 0.3)))
+  expect not overlap(square, square.map(corner => corner + vec2(1.5, 0.3)))
+}
+
 test "a hull leaves out points that are inside, repeated or along a side" {
   square = [vec2(2.0, 2.0), vec2(0.0, 2.0), vec2(0.0, 0.0), vec2(2.0, 0.0)]
   extras = [vec2(1.0, 1.0), vec2(1.0, 2.0), vec2(2.0, 2.0), vec2(0.0, 0.5)]

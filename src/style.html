@@ -16,4 +16,6 @@
   .cut { stroke: #c8321e; stroke-width: 2.4 }
   .behind { stroke-width: 1.3; stroke-dasharray: 4 4 }
   .crossing { fill: #c8321e }
+  .cap { stroke: #c8321e; stroke-width: 1.8 }
+  .guide { stroke: #c8321e; stroke-width: 0.9; stroke-dasharray: 0.5 3 }
 </style>
