@@ -8,7 +8,8 @@ import ./pages { Page, page_count }
 import ./questions { letter }
 import ./quizzes { Count, Item, Quiz }
 
-// Makes a quiz on the cross-sections of solids. Saves its pages in FOLDER, and prints its answers.
+// Makes a quiz on the cross-sections of solids. Saves it and its key in FOLDER, and prints its
+// answers.
 data Options {
   folder: cli.File,
   seed: Int?,            // repeat the quiz that has this number
@@ -46,6 +47,7 @@ fn save_quiz(quiz: Quiz, folder: Path) {
   for number in 1..=page_count(quiz) {
     page = Page(quiz, number)
     io.save("{folder}/quiz-{number}.svg", page.quiz_svg(), durable: false)
+    io.save("{folder}/key-{number}.svg", page.key_svg(), durable: false)
     for item in page.items { Console.print(answer_line(item)) }
   }
 }

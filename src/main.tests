@@ -42,7 +42,7 @@ test "wrong options are refused" with scenarios {
 test "it saves a page for every four questions, and a seed repeats them" with scenarios {
   with_tool(() => {
     expect run_command("a/b -s 2 -n 5").exit_code == 0 and run_command("c -s 2 -n 5").exit_code == 0
-    for name in ["quiz-1.svg", "quiz-2.svg"] {
+    for name in ["quiz-1.svg", "quiz-2.svg", "key-1.svg", "key-2.svg"] {
       expect read_file("a/b/{name}") is some(page) and page.starts_with("<svg ")
       expect read_file("a/b/{name}") == read_file("c/{name}")
     }

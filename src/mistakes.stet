@@ -3,16 +3,16 @@ import ./cuts { Cut }
 import ./flat { Point }
 import ./views { View }
 
-// The explanation is what the key says about a choice that came from this mistake.
+// The key prints the explanation under the choice, where there's room for two short lines.
 pub table Mistake  | explanation: Str {
-  foreshortened    | "the cut as it looks in the picture, foreshortened"
-  silhouette       | "the solid's silhouette in the picture"
-  front_silhouette | "the solid's silhouette from the front"
-  ignored_slant    | "the cut seen from above, with its slant ignored"
-  face             | "a face of the solid, and not the cut"
-  evened_out       | "the cut with its sides and angles made equal"
-  missed_face      | "a side too few: a crossed face was missed"
-  extra_face       | "a side too many: an extra face was counted"
+  foreshortened    | "the cut as pictured,\nforeshortened"
+  silhouette       | "the solid's silhouette,\nas pictured"
+  front_silhouette | "the solid's silhouette,\nfrom the front"
+  ignored_slant    | "the cut from above,\nignoring its slant"
+  face             | "one of the solid's\nown faces"
+  evened_out       | "all sides and angles\ntaken to be equal"
+  missed_face      | "a side too few:\na face was missed"
+  extra_face       | "a side too many:\nan extra face counted"
 }
 
 // Returns the counterclockwise polygons that a student who makes this mistake might expect. They

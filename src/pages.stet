@@ -4,7 +4,9 @@ import vectors { vec2 }
 import ./figures
 import ./flat { Point }
 import ./grades { Grade }
+import ./names { polygon_name }
 import ./outlines { Outline }
+import ./planes { Tilt }
 import ./questions { Position, letter }
 import ./quizzes { Item, Quiz }
 import ./svg { Canvas }
@@ -19,6 +21,7 @@ const row_height = 228
 const picture_middle: Point = vec2(136.0, 114.0)
 const picture_room: Point = vec2(256.0, 204.0)
 const column_left = 282
+const card_top = 58
 const card_size = 112
 const card_pitch = 119
 const choice_width = 94.0
@@ -42,6 +45,13 @@ pub fn Page.quiz_svg(self) -> Text {
     <text x='8' y='60'>A flat sheet passes through each solid. Circle the true shape of the cut. It may be turned, flipped or resized.</text>
     """
   @document("What the Slice Shows", header, @items.map(item => quiz_row(item)))
+}
+
+pub fn Page.key_svg(self) -> Text {
+  header: Html = """
+    <text x='8' y='60'>Each solid is pulled apart at its cut. Under each wrong choice is the mistake that leads to it.</text>
+    """
+  @document("What the Slice Shows: Key", header, @items.map(item => key_row(item)))
 }
 
 fn Page.document(self, title: Str, header: Html, rows: [Html]) -> Text {
@@ -78,10 +88,54 @@ fn quiz_row(item: Item) -> Html {
   ]
 
   for position, choice in question.choices {
-    parts.push(card(position, 60, choice.outline, "card", "#ffe2a0"))
+    parts.push(card(position, choice.outline, "card", "#ffe2a0"))
   }
 
   Html.join(parts)
+}
+
+fn key_row(item: Item) -> Html {
+  question = item.question
+  cut = question.cut
+  sides = cut.sides.size
+  reason = "The {tilt_phrase(cut.plane.tilt)} crosses {sides} of {cut.solid.faces.size} faces, so the cut has {sides} sides."
+  verdict = "{letter(question.answer)}, {polygon_name(cut.polygon())}"
+  var parts: List<Html> = [
+    figures.pulled_apart(cut, question.view, picture_middle, picture_room),
+    heading(item, "{item.number}. {capitalized(item.kind.title)}: {verdict}"),
+    "<text x='{column_left}' y='46'>{reason}</text>\n",
+  ]
+
+  for position, choice in question.choices {
+    (class, fill) = if position == question.answer {
+      ("right", figures.cut_color)
+    } else {
+      ("card", "#dfe5ec")
+    }
+
+    parts.push(card(position, choice.outline, class, fill))
+    parts.push(caption(position, choice.mistake?.explanation else "✓ the true shape"))
+  }
+
+  Html.join(parts)
+}
+
+table tilt_phrase(tilt: Tilt) -> Text {
+  0    => "level sheet"
+  90   => "upright sheet"
+  else => "sheet, at {tilt}° from level,"
+}
+
+// Writes a line under the card for each line of the words.
+fn caption(position: Position, words: Str) -> Html {
+  x = card_left(position) + card_size / 2
+  var lines = List<Html>()
+  for at, line in words.lines() {
+    y = card_top + card_size + 33 + 13 * at
+    lines.push("<text class='small' x='{x}' y='{y}' text-anchor='middle'>{line}</text>\n")
+  }
+
+  Html.join(lines)
 }
 
 fn heading(item: Item, words: Str) -> Html {
@@ -100,14 +154,14 @@ table pips(grade: Grade) -> Str {
 
 fn card_left(position: Position) -> Int { column_left + position * card_pitch }
 
-fn card(position: Position, top: Int, outline: Outline, class: Str, fill: Str) -> Html {
+fn card(position: Position, outline: Outline, class: Str, fill: Str) -> Html {
   left = card_left(position)
-  middle = vec2(F64(left + card_size / 2), F64(top + card_size / 2))
+  middle = vec2(F64(left + card_size / 2), F64(card_top + card_size / 2))
   canvas = Canvas.at_scale(outline.points(), middle, choice_width / F64(outlines.width))
   """
-    <rect class='{class}' x='{left}' y='{top}' width='{card_size}' height='{card_size}' rx='7'/>
+    <rect class='{class}' x='{left}' y='{card_top}' width='{card_size}' height='{card_size}' rx='7'/>
     {canvas.polygon("choice", fill, outline.points())}
-    <text class='letter' x='{middle.x}' y='{top + card_size + 18}' text-anchor='middle'>{letter(position)}</text>
+    <text class='letter' x='{middle.x}' y='{card_top + card_size + 18}' text-anchor='middle'>{letter(position)}</text>
     """
 }
 

@@ -18,3 +18,16 @@ test "the quiz draws the right choice just like the wrong ones" {
   expect drawn.count("class='card'") == 8 and drawn.count("class='choice' fill='#ffe2a0'") == 8
   expect drawn.contains(">5. ") and drawn.contains("Page 2 of 2")
 }
+
+test "the key marks the answer, and explains each choice" (seed: Int) {
+  page = Page(mixed(seed, 1), 1)
+  question = page.items[0].question
+  drawn = page.key_svg()
+  expect drawn.count("class='right'") == 1
+  expect drawn.contains("class='right' x='{card_left(question.answer)}'")
+  expect drawn.contains(": {letter(question.answer)}, ")
+  for position in 0..4 {
+    words = question.choices[position].mistake?.explanation else "✓ the true shape"
+    expect drawn.contains(caption(position, words).text())
+  }
+}

@@ -8,6 +8,7 @@
   .small { font-size: 11px; fill: #526173 }
   .divider { stroke: #c9d2dc }
   .card { fill: #f6f8fa; stroke: #c9d2dc }
+  .right { fill: #e9f7ee; stroke: #1d7a43; stroke-width: 2.5 }
   .choice { stroke: #1f2d3d; stroke-width: 1.5 }
   .face { stroke: #1f3a56; stroke-width: 1.3 }
   .hidden { stroke: #1f3a56; stroke-width: 0.9; stroke-opacity: 0.55; stroke-dasharray: 3 3.5 }
