@@ -18,7 +18,7 @@ pub table Mistake  | explanation: Str {
 // Returns the counterclockwise polygons that a student who makes this mistake might expect. They
 // needn't be readable, or even wrong: a level cut of a prism really is one of its faces.
 pub fn Mistake.polygons(self, cut: Cut, view: View) -> List<List<Point>> {
-  true_shape = cut.outline.points()
+  true_shape = cut.polygon()
   count = true_shape.size
   match self {
     :foreshortened => [view.silhouette(cut.corners())]

@@ -27,8 +27,9 @@ pub type Outline { pub readonly corners: List<Corner> }
     )
   }
 
-// Scales a counterclockwise polygon to the standard width, and rests it on its longest side so
-// that the way it's turned is no clue either. Returns none if it would be hard to read.
+// Scales a counterclockwise polygon to the standard width, and stands it on a side that's chosen
+// from its shape alone, so that the way it's turned is no clue either. Returns none if it would be
+// hard to read.
 pub fn Outline.of(polygon: [Point]) -> Outline? {
   claim if result is some(outline) { outline.corners.size == polygon.size }
 
@@ -48,12 +49,24 @@ pub fn Outline.of(polygon: [Point]) -> Outline? {
 fn on_grid(polygon: [Point]) -> List<Corner>? {
   claim if result is some(corners) { corners.size == polygon.size }
 
-  (start, end) = try flat.sides(polygon).max_by(((from, to)) => (to - from).length())
+  // A tall isosceles triangle would pass for a scalene one if it lay on its longest side.
+  (start, end) = try flat.sides(polygon)
+    .max_by(((from, to)) => { (is_symmetric_on(polygon, from, to), (to - from).length()) })
+
   along = try (end - start).normalize()
   scale = F64(width) / flat.diameter(polygon)
   polygon.map(point => {
     placed = vec2(along.dot(point - start), along.cross(point - start)) * scale
     Corner { x: nearest_step(placed.x), y: nearest_step(placed.y) }
+  })
+}
+
+// Checks whether the polygon would be its own mirror image if it stood on this side.
+fn is_symmetric_on(polygon: [Point], from: Point, to: Point) -> Bool {
+  along = (to - from).normalize_or_zero()
+  polygon.all(point => {
+    mirrored = point - along * (2.0 * along.dot(point - from.mix(to, 0.5)))
+    polygon.any(other => (other - mirrored).length() < flat.rounding)
   })
 }
 

@@ -9,10 +9,16 @@ fn alike(a: [Point], b: [Point]) -> Bool {
   first.looks_like(second)
 }
 
-test "an outline has the standard width, and rests on its longest side" {
+test "a lopsided outline has the standard width, and rests on its longest side" {
   outline = Outline.of(polygon([(1.0, 1.0), (5.0, 1.0), (1.0, 4.0)]))
   expect outline?.corners
     == [Corner { x: 640, y: 480 }, Corner { x: 0, y: 0 }, Corner { x: 1000, y: 0 }]
+}
+
+test "a symmetric outline stands upright" {
+  outline = Outline.of(polygon([(0.0, 0.0), (24.0, -7.0), (24.0, 7.0)]))
+  expect outline?.corners
+    == [Corner { x: 280, y: 960 }, Corner { x: 0, y: 0 }, Corner { x: 560, y: 0 }]
 }
 
 test "short sides, flat corners, dents and shapes with no area are refused" {
