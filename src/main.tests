@@ -7,9 +7,9 @@ test "a seed always gives the same answers" with scenarios {
   with_tool(() => {
     answers = """
       Quiz 7
-      1. C  trapezoid (pentagonal pyramid, easy)
-      2. D  quadrilateral (square pyramid, medium)
-      3. B  hexagon (square frustum, hard)
+      1. A  trapezoid (pentagonal pyramid, easy)
+      2. B  quadrilateral (square pyramid, medium)
+      3. A  hexagon (square frustum, hard)
       """
     expect run_command("out --seed 7 -n 3") == CommandResult { stdout: answers + "\n" }
   })

@@ -8,7 +8,6 @@ pub table Mistake  | explanation: Str {
   foreshortened    | "the cut as pictured,\nforeshortened"
   silhouette       | "the solid's silhouette,\nas pictured"
   front_silhouette | "the solid's silhouette,\nfrom the front"
-  ignored_slant    | "the cut from above,\nignoring its slant"
   face             | "one of the solid's\nown faces"
   evened_out       | "all sides and angles\ntaken to be equal"
   missed_face      | "a side too few:\na face was missed"
@@ -24,7 +23,6 @@ pub fn Mistake.polygons(self, cut: Cut, view: View) -> List<List<Point>> {
     :foreshortened => [view.silhouette(cut.corners())]
     :silhouette => [view.silhouette(cut.solid.corners)]
     :front_silhouette => [View(0, 0).silhouette(cut.solid.corners)]
-    :ignored_slant => [View(90, 0).silhouette(cut.corners())]
     :face => cut.solid.faces.map(face => face.polygon())
     :evened_out => [flat.regular(count, 1.0)]
     :missed_face => List.filled_by(count, at => true_shape[..at] + true_shape[at + 1..])

@@ -19,9 +19,9 @@ fn proportion(polygon: [Point]) -> Text {
   (lengths[lengths.size - 1] / lengths[0]).to_fixed(2)
 }
 
-test "four mistakes turn a cube's slanted cut into a square" {
+test "three mistakes turn a cube's slanted cut into a square" {
   expect proportion(slanted_cut().outline.points()) == "1.15"
-  polygon = first_polygon(each(:front_silhouette, :ignored_slant, :face, :evened_out))
+  polygon = first_polygon(each(:front_silhouette, :face, :evened_out))
   expect polygon.size == 4 and proportion(polygon) == "1.00"
   expect ((polygon[2] - polygon[0]).length() / (polygon[3] - polygon[1]).length()).to_fixed(2)
     == "1.00"

@@ -9,9 +9,8 @@ pub const width = 1000
 const shortest_side = 160
 const least_bulge = 60  // How far a corner has to stand out from the line between its neighbors.
 
-// Two outlines look alike unless some distance between corners differs by more than this. It's
-// just small enough to tell a square from the rectangle through a cube's opposite edges.
-pub const tolerance = 120
+// Two outlines look alike unless some distance between corners differs by more than this.
+pub const tolerance = 150
 
 type Coordinate = Int where -width <= it <= width
 pub data Corner { x: Coordinate, y: Coordinate }

@@ -58,8 +58,8 @@ test "a turned, flipped, moved or resized copy looks alike" (
 test "shapes that differ plainly are told apart, and near misses aren't" {
   rhombus = polygon([(0.0, 0.0), (1.0, 0.0), (1.5, 0.866), (0.5, 0.866)])
   expect not alike(rectangle(1.0), rhombus)
-  expect not alike(rectangle(1.0), rectangle(1.414))
+  expect not alike(rectangle(1.0), rectangle(1.6))
   expect not alike(flat.regular(5, 1.0), flat.regular(6, 1.0))
-  expect alike(rectangle(1.0), rectangle(1.3))
+  expect alike(rectangle(1.0), rectangle(1.45))
   expect alike(rectangle(2.0), rectangle(0.5))
 }

@@ -2,6 +2,7 @@
 import random { Rng }
 import ./cuts { Cut }
 import ./mistakes { Mistake }
+import ./names { polygon_name }
 import ./outlines { Outline, same_shape }
 import ./views { View }
 
@@ -61,7 +62,7 @@ fn wrong_choices(cut: Cut, view: View, edit rng: Rng) -> List<Choice> {
     }
 
     if chosen.size == choice_count - 1 { break }
-    var candidates = mistake.polygons(cut, view).filter_map(polygon => Outline.of(polygon))
+    var candidates = fair_outlines(mistake, cut, view)
     rng.shuffle(edit candidates)
     outline = candidates.first_where(candidate => {
       differ(candidate, cut.outline) and chosen.all(choice => differ(candidate, choice.outline))
@@ -71,6 +72,16 @@ fn wrong_choices(cut: Cut, view: View, edit rng: Rng) -> List<Choice> {
   }
 
   chosen
+}
+
+// Telling one rectangle from another takes a ruler and not geometry, so a wrong choice can't have
+// the cut's name. The foreshortened cut can, since the picture shows that it's wrong.
+fn fair_outlines(mistake: Mistake, cut: Cut, view: View) -> List<Outline> {
+  true_name = polygon_name(cut.polygon())
+  mistake.polygons(cut, view).filter_map(polygon => {
+    outline = try Outline.of(polygon)
+    if mistake == :foreshortened or polygon_name(polygon) != true_name { outline } else { none }
+  })
 }
 
 // The foreshortened cut and a silhouette are the most tempting, so they get the first two turns.

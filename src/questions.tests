@@ -11,11 +11,19 @@ test "mistakes that happen to give the right shape aren't offered" (seed: Int) {
   question = ask_about_cube(Plane(0, 0, 0.1), seed)
   mistakes = question.choices.filter_map(choice => choice.mistake)
   expect mistakes.size == 3 and mistakes.has(:foreshortened)
-  expect not mistakes.any(it => it is :face | :evened_out | :ignored_slant | :front_silhouette)
+  expect not mistakes.any(it => it is :face | :evened_out | :front_silhouette)
 }
 
 test "the answer is as likely to be in one place as another" {
   answers = List.filled_by(400, seed => ask_about_cube(Plane(55, 45, 0.1), seed).answer)
   position = each(0..4)
   expect 75 <= answers.count(answer => answer == position) <= 125
+}
+
+test "a rectangle isn't set against other rectangles" (seed: Int) {
+  // This cut is a thin strip, which looks nothing like the rectangles that are the box's faces.
+  var rng = random.new(seed)
+  cut = Cut(Kind.box.build(edit rng), Plane(90, 45, 0.45))
+  question = Question.ask(cut, View(25, -15), edit rng) else panic("it has enough wrong choices")
+  expect not question.choices.any(choice => choice.mistake is some(:face | :front_silhouette))
 }
