@@ -50,6 +50,19 @@ fn save_quiz(quiz: Quiz, folder: Path) {
     io.save("{folder}/key-{number}.svg", page.key_svg(), durable: false)
     for item in page.items { Console.print(answer_line(item)) }
   }
+
+  remove_pages_after(page_count(quiz), folder)
+}
+
+// A longer quiz may have been saved here before, and its last pages would pass for this one's.
+fn remove_pages_after(last: Int, folder: Path) {
+  for sheet in ["quiz", "key"] {
+    var number = last + 1
+    while io.exists("{folder}/{sheet}-{number}.svg") {
+      io.remove("{folder}/{sheet}-{number}.svg", durable: false)
+      number += 1
+    }
+  }
 }
 
 fn main() -> u8 {

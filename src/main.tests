@@ -58,3 +58,17 @@ test "it says so if it can't save" with scenarios {
     expect failed.exit_code == 1 and failed.stdout == "" and failed.stderr.contains("taken")
   })
 }
+
+test "a shorter quiz leaves no pages of the one before, and other files alone" with scenarios {
+  with_tool(() => {
+    expect run_command("out -s 1 -n 12").exit_code == 0
+    write_file("out/quiz-notes.svg", "mine")
+    expect run_command("out -s 2 -n 4").exit_code == 0
+    for name in ["quiz-2", "quiz-3", "key-2", "key-3"] {
+      expect read_file("out/{name}.svg") is none
+    }
+
+    expect read_file("out/key-1.svg") is some(page) and page.contains("Quiz 2 ")
+    expect read_file("out/quiz-notes.svg") == "mine"
+  })
+}
