@@ -3,7 +3,7 @@
 import vectors { vec2 }
 import ./flat { Point }
 
-// The grid steps between an outline's two farthest corners. This is about 25 mm on the page.
+// The grid steps between an outline's two farthest corners. This is about 24 mm on the page.
 pub const width = 1000
 
 const shortest_side = 160
