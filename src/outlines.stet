@@ -80,6 +80,10 @@ fn is_readable(a: Corner, b: Corner, c: Corner) -> Bool {
 }
 
 fn distance(a: Corner, b: Corner) -> Int {
+  // The claims about shapes are stated with this, so it has to be the real distance, rounded down.
+  spec squared = (b.x - a.x).pow(2) + (b.y - a.y).pow(2)
+  claim result >= 0 and result * result <= squared < (result + 1) * (result + 1)
+
   ((a.x - b.x) * (a.x - b.x) + (a.y - b.y) * (a.y - b.y)).isqrt()
 }
 
