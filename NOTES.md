@@ -14,3 +14,14 @@
 4. The sheet never grazes a corner, and no side is too short to see.
 5. A slanted cut is never graded easy, and more slant never earns an easier grade.
 6. The same seed and options give me the same quiz and the same key.
+
+## Other rules
+- The sheet is drawn as a ruled square, and is seen neither edge on nor squarely.
+- The foreshortened cut and a silhouette are tried first as wrong choices. A mistake that gives an
+  unreadable shape, or one that's like another choice, makes way for the next.
+- Only the foreshortened cut may have the same name as the true cut, as in two trapezoids.
+- A choice stands upright on a side if it's symmetric that way, and otherwise on its longest side.
+- The key's name for a cut is exact, so a cut that's nearly square is called a rectangle.
+- No solid comes up again until all that were asked for have had a turn.
+- The exit code is 2 for a wrong option, and 1 if a page can't be saved. Pages that were saved before
+  the failure stay.
