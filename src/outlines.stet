@@ -81,7 +81,7 @@ fn is_readable(a: Corner, b: Corner, c: Corner) -> Bool {
 
 fn distance(a: Corner, b: Corner) -> Int {
   // The claims about shapes are stated with this, so it has to be the real distance, rounded down.
-  spec squared = (b.x - a.x).pow(2) + (b.y - a.y).pow(2)
+  spec squared = (b.x - a.x) * (b.x - a.x) + (b.y - a.y) * (b.y - a.y)
   claim result >= 0 and result * result <= squared < (result + 1) * (result + 1)
 
   ((a.x - b.x) * (a.x - b.x) + (a.y - b.y) * (a.y - b.y)).isqrt()
@@ -115,7 +115,6 @@ spec fn agree(a: [Corner], b: [Corner], start: Int, step: Int) -> Bool {
 pub proof fn has_its_own_shape(outline: Outline) {
   claim same_shape(outline, outline)
 
-  prove every at in 0..outline.corners.size { at.floor_mod(outline.corners.size) == at }
   prove agree(outline.corners, outline.corners, 0, 1)
 }
 

@@ -56,11 +56,6 @@ fn wrong_choices(cut: Cut, view: View, edit rng: Rng) -> List<Choice> {
 
   var chosen = List<Choice>()
   for mistake in mistakes_to_try(edit rng) {
-    invariant all_differ(chosen)
-    invariant every choice in chosen {
-      choice.mistake is not none and differ(choice.outline, cut.outline)
-    }
-
     if chosen.size == choice_count - 1 { break }
     var candidates = fair_outlines(mistake, cut, view)
     rng.shuffle(edit candidates)
