@@ -17,8 +17,8 @@
 
 ## Other rules
 - The sheet is drawn as a ruled square, and is seen neither edge on nor squarely.
-- The foreshortened cut and a silhouette are tried first as wrong choices. A mistake that gives an
-  unreadable shape, or one that's like another choice, makes way for the next.
+- The foreshortened cut is always a choice, so counting sides is never enough. A silhouette is tried
+  next. A mistake that gives an unreadable shape, or one like another choice, makes way for another.
 - Only the foreshortened cut may have the same name as the true cut, as in two trapezoids.
 - A choice stands upright on a side if it's symmetric that way, and otherwise on its longest side.
 - The key's name for a cut is exact, so a cut that's nearly square is called a rectangle.

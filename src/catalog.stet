@@ -18,7 +18,7 @@ pub table Kind       | title: Str                 | square_degrees: Int {
   frustum            | "square frustum"           | 45
   house              | "cube with a pyramid roof" | 45
   octahedron         | "regular octahedron"       | 45
-  cuboctahedron      | "cuboctahedron"            | 45
+  bipyramid          | "triangular bipyramid"     | 30
 }
 
 // Builds a solid of this kind. The generator picks any proportions that the name leaves open.
@@ -39,10 +39,7 @@ pub fn Kind.build(self, edit rng: Rng) -> Solid {
     :frustum => layer(square, 0.0) + layer(flat.regular(4, 0.5), 0.7 * height)
     :house => prism(square, root_two) + apex(root_two + 0.5 * height)
     :octahedron => pyramid(square, 1.0) + apex(-1.0)
-    :cuboctahedron => {
-      diamond = [vec2(1.0, 0.0), vec2(0.0, 1.0), vec2(-1.0, 0.0), vec2(0.0, -1.0)]
-      prism(diamond, 2.0) + layer(flat.regular(4, root_two), 1.0)
-    }
+    :bipyramid => pyramid(flat.regular(3, 1.0), 0.7 * height) + apex(-0.7 * height)
   }
 
   Solid(corners)

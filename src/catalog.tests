@@ -12,7 +12,7 @@ table counts(kind: Kind) -> (Int, Int, Int) {
   :hexagonal_pyramid        => (7, 12, 7)
   :house                    => (9, 16, 9)
   :octahedron               => (6, 12, 8)
-  :cuboctahedron            => (12, 24, 14)
+  :bipyramid                => (5, 9, 6)
 }
 
 fn built(kind: Kind, seed: Int) -> Solid {
@@ -39,7 +39,7 @@ test "faces look outward, and their corners run counterclockwise" (kind: Kind, s
 }
 
 test "the regular solids have equal edges" {
-  solid = built(each(Kind.cube, Kind.tetrahedron, Kind.octahedron, Kind.cuboctahedron), 1)
+  solid = built(each(Kind.cube, Kind.tetrahedron, Kind.octahedron), 1)
   lengths = solid.faces.flat_map(face => face.edges()).map(((from, to)) => (to - from).length())
   expect lengths.all(length => (length - lengths[0]).abs() < rounding)
 }

@@ -9,7 +9,7 @@ test "a seed always gives the same answers" with scenarios {
       Quiz 7
       1. A  trapezoid (pentagonal pyramid, easy)
       2. B  quadrilateral (square pyramid, medium)
-      3. A  hexagon (square frustum, hard)
+      3. C  pentagon (square frustum, hard)
       """
     expect run_command("out --seed 7 -n 3") == CommandResult { stdout: answers + "\n" }
   })

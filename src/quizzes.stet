@@ -62,5 +62,8 @@ fn attempt(kind: Kind, tilt: Tilt, edit rng: Rng) -> Question? {
 
   view = View(rng.between(18, 30), rng.between(-40, 40))
   if not view.shows_clearly(cut) { return none }
-  Question.ask(cut, view, edit rng)
+  question = try Question.ask(cut, view, edit rng)
+
+  // Without this choice, counting the corners in the picture is often enough to find the answer.
+  if question.choices.any(choice => choice.mistake == :foreshortened) { question } else { none }
 }

@@ -74,3 +74,10 @@ test "a seed repeats its questions, and another seed doesn't" {
   expect items(mixed(5, 3)) == items(mixed(5, 3))
   expect items(mixed(5, 3)) != items(mixed(6, 3))
 }
+
+test "counting sides is never enough to find the answer" (seed: Int) {
+  for item in items(mixed(seed, 3)) {
+    sides = item.question.cut.sides.size
+    expect item.question.choices.count(choice => choice.outline.corners.size == sides) >= 2
+  }
+}
