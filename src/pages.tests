@@ -1,9 +1,4 @@
-import ./catalog { Kind }
-import ./quizzes { Count }
-
-fn mixed(seed: Int, count: Count) -> Quiz {
-  Quiz { seed, count, grade: none, kinds: copy Kind.all }
-}
+import ./samples { mixed }
 
 test "every question is on exactly one page, in order" {
   quiz = mixed(1, each(1, 4, 5, 9))

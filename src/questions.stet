@@ -37,7 +37,9 @@ spec fn all_differ(choices: [Choice]) -> Bool {
 
 // Returns none if too few mistakes lead to shapes that are plainly different.
 pub fn Question.ask(cut: Cut, view: View, edit rng: Rng) -> Question? {
-  claim if result is some(question) { identical(question.cut, cut) }
+  claim if result is some(question) {
+    identical(question.cut, cut) and identical(question.view, view)
+  }
 
   var choices = wrong_choices(cut, view, edit rng)
   if choices.size != choice_count - 1 { return none }

@@ -5,7 +5,7 @@ import ./cuts { Cut }
 import ./grades { Grade }
 import ./planes { Plane, Tilt }
 import ./questions { Question }
-import ./views { View }
+import ./views { View, is_clear }
 
 // Every solid and tilt succeed at least once in a few hundred attempts, so only a bug gets this
 // far.
@@ -17,8 +17,10 @@ pub type Kinds = List<Kind> where it.size > 0
 // Without a grade, the questions go from easy to hard.
 pub data Quiz { seed: Int, count: Count, grade: Grade?, kinds: Kinds }
 
-// `number` counts from 1.
-pub data Item { number: Int, kind: Kind, question: Question }
+// A question as it's printed. `number` counts from 1.
+pub type Item { pub readonly number: Int, pub readonly kind: Kind, pub readonly question: Question }
+  // No question is asked with a picture that hides the cut or gives it away.
+  claim is_clear(@question.view, @question.cut)
 
 pub fn Item.grade(self) -> Grade { Grade.of(@question.cut.plane.tilt) }
 
@@ -54,6 +56,7 @@ fn Quiz.kind_at(self, index: Int) -> Kind {
 // Tries one plane and one view. Returns none if they don't make a fair question.
 fn attempt(kind: Kind, tilt: Tilt, edit rng: Rng) -> Question? {
   claim if result is some(question) { question.cut.plane.tilt == tilt }
+  claim if result is some(question) { is_clear(question.view, question.cut) }
 
   solid = kind.build(edit rng)
   step = if Grade.of(tilt) == :easy or rng.chance(0.5) { kind.square_degrees } else { 1 }

@@ -1,11 +1,6 @@
 import vectors { vec2 }
 import ./flat { Point }
-
-fn items(quiz: Quiz) -> List<Item> { List.filled_by(quiz.count, index => quiz.item(index)) }
-
-fn mixed(seed: Int, count: Count) -> Quiz {
-  Quiz { seed, count, grade: none, kinds: copy Kind.all }
-}
+import ./samples { items, mixed }
 
 test "every solid has fair cuts at every tilt, and they're easy to find" {
   kind = each(Kind.all)
@@ -80,4 +75,8 @@ test "counting sides is never enough to find the answer" (seed: Int) {
     sides = item.question.cut.sides.size
     expect item.question.choices.count(choice => choice.outline.corners.size == sides) >= 2
   }
+}
+
+test "every question's picture is clear" (seed: Int) {
+  for item in items(mixed(seed, 3)) { expect item.question.view.shows_clearly(item.question.cut) }
 }

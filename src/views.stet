@@ -23,8 +23,20 @@ pub fn View.silhouette(self, points: [Vector]) -> List<Point> {
   flat.hull(points.map(point => @project(point)))
 }
 
-// Checks that a picture from here is a fair question.
+// What a picture has to be like to make a fair question. Lengths are in units of the solid's
+// radius.
+pub spec fn is_clear(view: View, cut: Cut) -> Bool {
+  0.35 <= view.facing(cut.plane.normal) <= 0.75
+    and (every face in cut.solid.faces { view.facing(face.normal).abs() >= 0.08 })
+    and (every side in cut.sides { view.project(side.to - side.from).length() >= 0.15 })
+    and every a in cut.solid.corners {
+      every b in cut.solid.corners { a == b or view.project(a - b).length() >= 0.15 }
+    }
+}
+
 pub fn View.shows_clearly(self, cut: Cut) -> Bool {
+  claim result == is_clear(self, cut)
+
   // Seen edge on, the cut can't be judged. Seen squarely, it gives the answer away.
   is_sheet_oblique = 0.35 <= @facing(cut.plane.normal) <= 0.75
   are_faces_open = cut.solid.faces.all(face => @facing(face.normal).abs() >= 0.08)

@@ -20,3 +20,11 @@ test "a view is refused if it hides the cut, gives it away or muddles the solid"
   expect not View(25, 2).shows_clearly(cut)   // The side faces are edge on.
   expect not View(35, 45).shows_clearly(cut)  // The nearest corner hides the farthest.
 }
+
+test "a view is refused if it leaves a side of the cut too short to see" {
+  // The two cuts differ only in size, so nothing else about the picture can tell them apart.
+  var rng = random.new(1)
+  pyramid = Kind.square_pyramid.build(edit rng)
+  expect View(25, 25).shows_clearly(Cut(pyramid, Plane(0, 0, 0.6)))
+  expect not View(25, 25).shows_clearly(Cut(pyramid, Plane(0, 0, 0.7)))
+}
