@@ -24,9 +24,13 @@ pub proof fn more_slant_is_never_easier(from: Tilt, to: Tilt) {
   claim Int(Grade.of(from)) <= Int(Grade.of(to))
 }
 
-// The tilts that quizzes use. Slants under 15 degrees are left out, since they pass for none.
+// A slant under 15 degrees would pass for none, and one just under 30 for a hard one.
+pub spec fn is_plainly_graded(tilt: Tilt) -> Bool { tilt is 0 | 15..=25 | 30..=60 | 65..=75 | 90 }
+
+// The tilts that quizzes use.
 pub fn Grade.tilts(self) -> List<Tilt> {
-  claim every tilt in result { Grade.of(tilt) == self }
+  claim not result.is_empty()
+  claim every tilt in result { Grade.of(tilt) == self and is_plainly_graded(tilt) }
 
   match self {
     :easy => [0, 90]

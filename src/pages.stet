@@ -29,10 +29,19 @@ const choice_width = 94.0
 // `number` counts from 1.
 pub type Page { quiz: Quiz, number: Int, pub readonly items: List<Item> }
 
-pub fn page_count(quiz: Quiz) -> Int { (quiz.count - 1) / rows_per_page + 1 }
+pub fn page_count(quiz: Quiz) -> Int {
+  // There's room for every question, and no page is empty.
+  claim 4 * (result - 1) < quiz.count <= 4 * result
+
+  (quiz.count - 1) / rows_per_page + 1
+}
 
 pub fn Page.new(quiz: Quiz, number: Int) -> Page {
   require 1 <= number <= page_count(quiz)
+
+  // No question is skipped or repeated.
+  claim 4 * (number - 1) + result.items.size == min(4 * number, quiz.count)
+  claim every row, item in result.items { item.number == 4 * (number - 1) + row + 1 }
 
   first = (number - 1) * rows_per_page
   items = List.filled_by(min(rows_per_page, quiz.count - first), row => quiz.item(first + row))

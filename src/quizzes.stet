@@ -2,7 +2,7 @@
 import random { Rng }
 import ./catalog { Kind }
 import ./cuts { Cut }
-import ./grades { Grade }
+import ./grades { Grade, is_plainly_graded }
 import ./planes { Plane, Tilt }
 import ./questions { Question }
 import ./views { View, is_clear }
@@ -21,13 +21,25 @@ pub data Quiz { seed: Int, count: Count, grade: Grade?, kinds: Kinds }
 pub type Item { pub readonly number: Int, pub readonly kind: Kind, pub readonly question: Question }
   // No question is asked with a picture that hides the cut or gives it away.
   claim is_clear(@question.view, @question.cut)
+  // The foreshortened cut is always a choice.
+  claim any choice in @question.choices { choice.mistake == :foreshortened }
+  claim is_plainly_graded(@question.cut.plane.tilt)
 
-pub fn Item.grade(self) -> Grade { Grade.of(@question.cut.plane.tilt) }
+pub fn Item.grade(self) -> Grade {
+  spec tilt = @question.cut.plane.tilt
+  claim (result == :easy) == (tilt == 0 or tilt == 90)
+  claim (result == :medium) == (15 <= tilt <= 25 or 65 <= tilt <= 75)
+  claim (result == :hard) == (30 <= tilt <= 60)
+
+  Grade.of(@question.cut.plane.tilt)
+}
 
 // Each question has its own stream of random numbers, so it can be made without the others.
 pub fn Quiz.item(self, index: Int) -> Item {
   require 0 <= index < @count
+  claim result.number == index + 1 and @kinds.has(result.kind)
   claim if @grade is some(wanted) { result.grade() == wanted }
+  claim if @grade is none { Int(result.grade()) == index * 3 / @count }
 
   kind = @kind_at(index)
   grade = @grade else Grade.all[Int(i128(index) * 3 / @count)]
@@ -44,6 +56,15 @@ pub fn Quiz.item(self, index: Int) -> Item {
   panic("every solid has fair cuts at every tilt")
 }
 
+// A quiz never gets easier as it goes on.
+pub proof fn later_is_never_easier(quiz: Quiz, earlier: Int, later: Int) {
+  require 0 <= earlier <= later < quiz.count
+
+  claim if quiz.item(earlier) returns first and quiz.item(later) returns second {
+    Int(first.grade()) <= Int(second.grade())
+  }
+}
+
 // Deals solids from a shuffled deck, so that none comes up again until all have had a turn. The
 // decks take the negative streams, which no question uses.
 fn Quiz.kind_at(self, index: Int) -> Kind {
@@ -55,8 +76,11 @@ fn Quiz.kind_at(self, index: Int) -> Kind {
 
 // Tries one plane and one view. Returns none if they don't make a fair question.
 fn attempt(kind: Kind, tilt: Tilt, edit rng: Rng) -> Question? {
-  claim if result is some(question) { question.cut.plane.tilt == tilt }
-  claim if result is some(question) { is_clear(question.view, question.cut) }
+  claim if result is some(question) {
+    question.cut.plane.tilt == tilt
+      and is_clear(question.view, question.cut)
+      and any choice in question.choices { choice.mistake == :foreshortened }
+  }
 
   solid = kind.build(edit rng)
   step = if Grade.of(tilt) == :easy or rng.chance(0.5) { kind.square_degrees } else { 1 }

@@ -80,3 +80,13 @@ test "counting sides is never enough to find the answer" (seed: Int) {
 test "every question's picture is clear" (seed: Int) {
   for item in items(mixed(seed, 3)) { expect item.question.view.shows_clearly(item.question.cut) }
 }
+
+test "the solid that's cut is the one that was dealt" {
+  quiz = mixed(1, Kind.all.size)
+  for index, item in items(quiz) {
+    var rng = random.new(1)
+    (expected, solid) = (item.kind.build(edit rng), item.question.cut.solid)
+    expect item.kind == quiz.kind_at(index)
+    expect (solid.corners.size, solid.faces.size) == (expected.corners.size, expected.faces.size)
+  }
+}
