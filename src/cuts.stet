@@ -23,9 +23,16 @@ pub type Cut {
   // The cut has one side for each face that it crosses, and so has the shape that's shown for it.
   claim @sides.size == @solid.faces.count(face => has_corners_on_both_sides(face, @plane))
   claim @outline.corners.size == @sides.size
-  // The plane grazes no corner, and leaves no short side.
-  claim every corner in @solid.corners { @plane.height(corner).abs() >= clearance }
-  claim every side in @sides { (side.to - side.from).length() >= shortest_side }
+  claim every side in @sides { has_corners_on_both_sides(side.face, @plane) }
+  claim every face in @solid.faces {
+    if has_corners_on_both_sides(face, @plane) {
+      any side in @sides { identical(side.face, face) }
+    }
+  }
+  // The plane grazes no corner, and leaves no short side. These are the README's figures, and not
+  // the constants above, so that lowering one of those is noticed.
+  claim every corner in @solid.corners { @plane.height(corner).abs() >= 0.07 }
+  claim every side in @sides { (side.to - side.from).length() >= 0.18 }
 
 spec fn has_corners_on_both_sides(face: Face, plane: Plane) -> Bool {
   (any corner in face.corners { plane.height(corner) > 0.0 })
@@ -61,11 +68,15 @@ pub fn Cut.corners(self) -> List<Vector> { @sides.map(side => side.from) }
 pub fn Cut.polygon(self) -> List<Point> { @sides.map(side => @plane.flatten(side.from)) }
 
 fn is_crossed(face: Face, plane: Plane) -> Bool {
+  claim result == has_corners_on_both_sides(face, plane)
+
   face.corners.any(corner => plane.height(corner) > 0.0)
     and face.corners.any(corner => plane.height(corner) < 0.0)
 }
 
 fn side_on(face: Face, plane: Plane) -> Side {
+  claim identical(result.face, face)
+
   var down: Vector? = none, up: Vector? = none
   for (a, b) in face.edges() {
     if plane.height(a) > 0.0 > plane.height(b) { down = crossing(plane, b, a) }

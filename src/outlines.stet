@@ -10,7 +10,7 @@ const shortest_side = 160
 const least_bulge = 60  // How far a corner has to stand out from the line between its neighbors.
 
 // Two outlines look alike unless some distance between corners differs by more than this.
-pub const tolerance = 150
+const tolerance = 150
 
 type Coordinate = Int where -width <= it <= width
 pub data Corner { x: Coordinate, y: Coordinate }
@@ -19,12 +19,20 @@ pub type Outline { pub readonly corners: List<Corner> }
   claim @corners.size >= 3
   // Every side is long enough to see, and so is the turn at every corner.
   claim every at in 0..@corners.size {
-    is_readable(
+    is_plain_to_see(
       @corners[at],
       @corners[(at + 1) % @corners.size],
       @corners[(at + 2) % @corners.size],
     )
   }
+
+// The side from `a` to `b` is at least 16% of the width, and `b` stands out by 6% of it, to the
+// right of the line from `a` to `c`. Claims state their own limits, so that lowering one of the
+// constants above is noticed.
+spec fn is_plain_to_see(a: Corner, b: Corner, c: Corner) -> Bool {
+  double_area = a.x * (b.y - c.y) + b.x * (c.y - a.y) + c.x * (a.y - b.y)
+  100 * distance(a, b) >= 16 * width and 100 * double_area >= 6 * width * distance(a, c)
+}
 
 // Scales a counterclockwise polygon to the standard width, and stands it on a side that's chosen
 // from its shape alone, so that the way it's turned is no clue either. Returns none if it would be
@@ -75,6 +83,8 @@ fn nearest_step(length: F64) -> Coordinate {
 
 // Checks the side from `a` to `b`, and the left turn at `b`.
 fn is_readable(a: Corner, b: Corner, c: Corner) -> Bool {
+  claim result == is_plain_to_see(a, b, c)
+
   double_area = (b.x - a.x) * (c.y - b.y) - (b.y - a.y) * (c.x - b.x)
   distance(a, b) >= shortest_side and double_area >= least_bulge * distance(a, c)
 }
@@ -102,20 +112,34 @@ pub spec fn same_shape(a: Outline, b: Outline) -> Bool {
 spec fn agree(a: [Corner], b: [Corner], start: Int, step: Int) -> Bool {
   a.size == b.size and every i in 0..a.size {
     every j in 0..a.size {
-      -tolerance
-        <= distance(a[i], a[j]) - distance(
-          b[(start + step * i).floor_mod(b.size)],
-          b[(start + step * j).floor_mod(b.size)],
-        )
-        <= tolerance
+      are_close(
+        distance(a[i], a[j]),
+        distance(b[(start + step * i).floor_mod(b.size)], b[(start + step * j).floor_mod(b.size)]),
+      )
     }
   }
 }
+
+// Two lengths pass for the same if they're within 15% of the width.
+spec fn are_close(a: Int, b: Int) -> Bool { 100 * (a - b).abs() <= 15 * width }
 
 pub proof fn has_its_own_shape(outline: Outline) {
   claim same_shape(outline, outline)
 
   prove agree(outline.corners, outline.corners, 0, 1)
+}
+
+// This checks the definition above: a mirror image never counts as another shape. Its corners are
+// listed backward, so that they still run counterclockwise.
+pub proof fn a_flip_keeps_the_shape(outline: Outline, flipped: Outline) {
+  require flipped.corners.size == outline.corners.size
+  require every at, corner in outline.corners {
+    flipped.corners[outline.corners.size - 1 - at] == Corner { x: -corner.x, y: corner.y }
+  }
+
+  claim same_shape(outline, flipped)
+
+  prove agree(outline.corners, flipped.corners, outline.corners.size - 1, -1)
 }
 
 pub fn Outline.looks_like(self, other: Outline) -> Bool {
