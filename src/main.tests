@@ -1,5 +1,6 @@
 // These tests run the real main on a simulated machine.
 import server/scenarios { CommandResult, read_file, run_command, write_file }
+import ./samples { items, measure, mixed }
 
 fn with_tool(scene: fn()) { scenarios.run(main, autostart: false, scene) }
 
@@ -12,6 +13,18 @@ test "a seed always gives the same answers" with scenarios {
       3. C  pentagon (square frustum, hard)
       """
     expect run_command("out --seed 7 -n 3") == CommandResult { stdout: answers + "\n" }
+  })
+}
+
+test "the printed answers are what's measured on each cut" with scenarios {
+  with_tool(() => {
+    var expected = "Quiz 11\n"
+    for item in items(mixed(11, 39)) {
+      facts = measure(item)
+      expected += "{item.number}. {facts.letter}  {facts.shape} ({item.kind.title}, {facts.grade})\n"
+    }
+
+    expect run_command("out --seed 11 -n 39") == CommandResult { stdout: expected }
   })
 }
 
