@@ -1,7 +1,9 @@
 import random
 import ./catalog { Kind }
+import ./names { polygon_name }
 import ./outlines { Outline }
 import ./planes { Plane }
+import ./samples { closest_fit, items, laid_flat, mixed }
 
 // This cut of a cube is a rectangle that's 1.15 times as long as it's wide.
 fn slanted_cut() -> Cut {
@@ -41,4 +43,49 @@ test "the other mistakes change the number of sides" {
 
 test "every mistake gives a readable shape for that cut" {
   expect Outline.of(first_polygon(each(Mistake.all))) is not none
+}
+
+// Returns the shapes that a reader of the key would take these words to mean.
+fn shapes_meant_by(words: Str, cut: Cut, view: View) -> List<List<Point>> {
+  shape = laid_flat(cut.corners())
+  match words.replace("\n", " ") {
+    "the cut as pictured, foreshortened" => [cut.corners().map(corner => view.project(corner))]
+    "the solid's silhouette, as pictured" => [
+      flat.hull(cut.solid.corners.map(corner => view.project(corner))),
+    ]
+    "the solid's silhouette, from the front" => [
+      flat.hull(cut.solid.corners.map(corner => corner.xz())),
+    ]
+    "one of the solid's own faces" => cut.solid.faces.map(face => laid_flat(face.corners))
+    "all sides and angles taken to be equal" => [flat.regular(shape.size, 1.0)]
+    "a side too few: a face was missed" => shape.map(lost => shape.filter(corner => corner != lost))
+    "a side too many: an extra face counted" => shape.map(lost => {
+      flat.hull(flat.sides(shape).flat_map(((from, to)) => {
+        [
+          if from == lost { from.mix(to, 0.35) } else { from },
+          if to == lost { to.mix(from, 0.35) } else { to },
+        ]
+      }))
+    })
+    else => []
+  }
+}
+
+test "each wrong choice is what its caption says, and only the foreshortened cut shares a name" {
+  var seen = Set<Mistake>()
+  for item in items(mixed(1, 78)) {
+    (cut, view) = (item.question.cut, item.question.view)
+    for choice in item.question.choices {
+      mistake = choice.mistake else continue
+      seen.add(mistake)
+      meant = shapes_meant_by(mistake.explanation, cut, view)
+        .filter(shape => closest_fit(shape, choice.outline.points()) > 0.99999)
+      expect not meant.is_empty()
+      if mistake != :foreshortened {
+        expect meant.all(shape => polygon_name(shape) != polygon_name(laid_flat(cut.corners())))
+      }
+    }
+  }
+
+  expect seen.size == Mistake.all.size
 }

@@ -27,3 +27,10 @@ test "a rectangle isn't set against other rectangles" (seed: Int) {
   question = Question.ask(cut, View(25, -15), edit rng) else panic("it has enough wrong choices")
   expect not question.choices.any(choice => choice.mistake is some(:face | :front_silhouette))
 }
+
+test "the foreshortened cut is tried first, then a silhouette, and then all the rest" (seed: Int) {
+  var rng = random.new(seed)
+  order = mistakes_to_try(edit rng)
+  expect order[0] == :foreshortened and order[1] is :silhouette | :front_silhouette
+  expect order.size == Mistake.all.size and Mistake.all.all(mistake => order.has(mistake))
+}

@@ -1,6 +1,4 @@
-import vectors { vec2 }
-import ./flat { Point }
-import ./samples { items, mixed }
+import ./samples { closest_fit, items, mixed }
 
 test "every solid has fair cuts at every tilt, and they're easy to find" {
   kind = each(Kind.all)
@@ -13,35 +11,6 @@ test "every solid has fair cuts at every tilt, and they're easy to find" {
       if attempt(kind, tilt, edit rng) is not none { found += 1 }
     }
   }
-}
-
-// A second opinion on likeness, which really does turn and flip. It centers both polygons, scales
-// them alike and lays one on the other in every way. The closest fit is 1 for the same shape.
-fn closest_fit(a: [Point], b: [Point]) -> F64 {
-  if a.size != b.size { return 0.0 }
-  target = standardized(a)
-  flipped = b.reversed().map(point => vec2(-point.x, point.y))
-  var best = 0.0
-  for moving in [standardized(b), standardized(flipped)] {
-    for start in 0..a.size {
-      var overlap = vec2(0.0, 0.0)
-      for at, point in target {
-        paired = moving[(start + at) % a.size]
-        overlap += vec2(point.dot(paired), point.cross(paired))
-      }
-
-      best = max(best, overlap.length())
-    }
-  }
-
-  best
-}
-
-fn standardized(polygon: [Point]) -> List<Point> {
-  var middle = vec2(0.0, 0.0), spread = 0.0
-  for point in polygon { middle += point / F64(polygon.size) }
-  for point in polygon { spread += (point - middle).length_squared() }
-  polygon.map(point => (point - middle) / spread.sqrt())
 }
 
 test "only the answer can be laid on the cut that's in the solid" (seed: Int) {
