@@ -56,13 +56,20 @@ fn save_quiz(quiz: Quiz, folder: Path) {
 
 // A longer quiz may have been saved here before, and its last pages would pass for this one's.
 fn remove_pages_after(last: Int, folder: Path) {
-  for sheet in ["quiz", "key"] {
-    var number = last + 1
-    while io.exists("{folder}/{sheet}-{number}.svg") {
-      io.remove("{folder}/{sheet}-{number}.svg", durable: false)
-      number += 1
+  for name in io.list_names(folder) {
+    if page_number(name) is some(number) and number > last {
+      io.remove("{folder}/{name}", durable: false)
     }
   }
+}
+
+// Returns none unless this is exactly a name that a page is saved under.
+fn page_number(name: Str) -> Int? {
+  claim if result is some(number) { name == "quiz-{number}.svg" or name == "key-{number}.svg" }
+
+  digits = try name.cut('-').1
+  number = try digits.trim_suffix(".svg").to_int()
+  if name == "quiz-{number}.svg" or name == "key-{number}.svg" { number } else { none }
 }
 
 fn main() -> u8 {

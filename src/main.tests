@@ -1,5 +1,5 @@
 // These tests run the real main on a simulated machine.
-import server/scenarios { CommandResult, read_file, run_command, write_file }
+import server/scenarios { CommandResult, read_file, remove_file, run_command, write_file }
 import ./samples { items, measure, mixed }
 
 fn with_tool(scene: fn()) { scenarios.run(main, autostart: false, scene) }
@@ -83,5 +83,27 @@ test "a shorter quiz leaves no pages of the one before, and other files alone" w
 
     expect read_file("out/key-1.svg") is some(page) and page.contains("Quiz 2 ")
     expect read_file("out/quiz-notes.svg") == "mine"
+  })
+}
+
+test "old pages are removed even if one before them is missing" with scenarios {
+  with_tool(() => {
+    expect run_command("out -s 1 -n 16").exit_code == 0
+    remove_file("out/quiz-2.svg")
+    remove_file("out/key-3.svg")
+    expect run_command("out -s 2 -n 4").exit_code == 0
+    for name in ["quiz-3", "quiz-4", "key-2", "key-4"] {
+      expect read_file("out/{name}.svg") is none
+    }
+  })
+}
+
+test "files that are only named like pages are left alone" with scenarios {
+  with_tool(() => {
+    expect run_command("out -s 1 -n 1").exit_code == 0
+    names = ["quiz-02.svg", "quiz-+2.svg", "quiz-0.svg", "key-2.svg.bak", "key-2.png", "map-2.svg"]
+    for name in names { write_file("out/{name}", "mine") }
+    expect run_command("out -s 2 -n 1").exit_code == 0
+    for name in names { expect read_file("out/{name}") == "mine" }
   })
 }
