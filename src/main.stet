@@ -27,6 +27,10 @@ Options is cli.Cli {
 }
 
 fn Options.quiz(self) -> Quiz {
+  claim if @seed is some(seed) { result.seed == seed }
+  claim result.count == @questions and result.grade == @grade
+  claim every kind in result.kinds { @solids.is_empty() or @solids.has(kind) }
+
   Quiz {
     seed: @seed else Random.below(1_000_000),
     count: @questions,
@@ -35,7 +39,7 @@ fn Options.quiz(self) -> Quiz {
   }
 }
 
-fn answer_line(item: Item) -> Text {
+fn answer_line(item: Item) -> Text uses nothing {
   shape = polygon_name(item.question.cut.polygon())
   "{item.number}. {letter(item.question.answer)}  {shape} ({item.kind.title}, {item.grade().name})"
 }

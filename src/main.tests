@@ -36,6 +36,29 @@ test "without a seed, it prints the one that it chose" with scenarios {
   })
 }
 
+test "by default it asks eight questions, with a new seed" with scenarios {
+  with_tool(() => {
+    (first, second) = (run_command("out").stdout.lines(), run_command("out").stdout.lines())
+    expect first.size == 1 + 8 and first[0] != second[0]
+  })
+}
+
+test "neither repeating a solid nor the order of solids changes the quiz" with scenarios {
+  with_tool(() => {
+    expect run_command("out -s 1 -n 4 --solid house --solid cube --solid house")
+      == run_command("out -s 1 -n 4 --solid cube --solid house")
+  })
+}
+
+test "the smallest and the largest seeds work" with scenarios {
+  with_tool(() => {
+    for seed in [Int.min_value(), -1, 0, Int.max_value()] {
+      ran = run_command("out -n 1 --seed={seed}")
+      expect ran.exit_code == 0 and ran.stdout.starts_with("Quiz {seed}\n1. ")
+    }
+  })
+}
+
 test "it keeps to the grade and the solids that are asked for" with scenarios {
   with_tool(() => {
     printed = run_command("out -s 1 -n 6 --grade hard --solid cube --solid square-pyramid").stdout
@@ -69,6 +92,19 @@ test "it says so if it can't save" with scenarios {
     write_file("taken", "a file")
     failed = run_command("taken")
     expect failed.exit_code == 1 and failed.stdout == "" and failed.stderr.contains("taken")
+  })
+}
+
+test "pages that were saved before a failure stay, and only their answers are printed"
+    with scenarios {
+  with_tool(() => {
+    write_file("out/key-2.svg/in-the-way", "")
+    failed = run_command("out -s 1 -n 9")
+    expect failed.exit_code == 1 and failed.stderr.contains("key-2.svg")
+    expect failed.stdout.lines() == run_command("whole -s 1 -n 9").stdout.lines()[..1 + 4]
+    for name in ["quiz-1.svg", "key-1.svg"] {
+      expect read_file("out/{name}") is some(page) and page == read_file("whole/{name}")
+    }
   })
 }
 

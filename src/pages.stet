@@ -36,7 +36,8 @@ pub fn page_count(quiz: Quiz) -> Int {
   (quiz.count - 1) / rows_per_page + 1
 }
 
-pub fn Page.new(quiz: Quiz, number: Int) -> Page {
+// Making and drawing a page use no ports, so that it depends on the seed and the options alone.
+pub fn Page.new(quiz: Quiz, number: Int) -> Page uses nothing {
   require 1 <= number <= page_count(quiz)
 
   // No question is skipped or repeated.
@@ -48,7 +49,7 @@ pub fn Page.new(quiz: Quiz, number: Int) -> Page {
   Page { quiz, number, items }
 }
 
-pub fn Page.quiz_svg(self) -> Text {
+pub fn Page.quiz_svg(self) -> Text uses nothing {
   header: Html = """
     <text x='752' y='34' text-anchor='end'>Name ____________________________</text>
     <text x='8' y='60'>A flat sheet passes through each solid. Circle the true shape of the cut. It may be turned, flipped or resized.</text>
@@ -56,7 +57,7 @@ pub fn Page.quiz_svg(self) -> Text {
   @document("What the Slice Shows", header, @items.map(item => quiz_row(item)))
 }
 
-pub fn Page.key_svg(self) -> Text {
+pub fn Page.key_svg(self) -> Text uses nothing {
   header: Html = """
     <text x='8' y='60'>Each solid is pulled apart at its cut. Under each wrong choice is the mistake that leads to it.</text>
     """
