@@ -1,4 +1,6 @@
 import ./flat { rounding }
+import ./names { polygon_name }
+import ./samples { laid_flat }
 
 // The textbook counts of corners, edges and faces.
 table counts(kind: Kind) -> (Int, Int, Int) {
@@ -42,4 +44,41 @@ test "the regular solids have equal edges" {
   solid = built(each(Kind.cube, Kind.tetrahedron, Kind.octahedron), 1)
   lengths = solid.faces.flat_map(face => face.edges()).map(((from, to)) => (to - from).length())
   expect lengths.all(length => (length - lengths[0]).abs() < rounding)
+}
+
+// The faces that a student expects from the title, in alphabetical order.
+table faces_promised_by(title: Str) -> Text {
+  "cube"                     => "6 square"
+  "rectangular prism"        => "6 rectangle"
+  "triangular prism"         => "2 equilateral triangle, 3 rectangle"
+  "pentagonal prism"         => "5 rectangle, 2 regular pentagon"
+  "hexagonal prism"          => "6 rectangle, 2 regular hexagon"
+  "regular tetrahedron"      => "4 equilateral triangle"
+  "square pyramid"           => "4 isosceles triangle, 1 square"
+  "pentagonal pyramid"       => "5 isosceles triangle, 1 regular pentagon"
+  "hexagonal pyramid"        => "6 isosceles triangle, 1 regular hexagon"
+  "square frustum"           => "2 square, 4 trapezoid"
+  "cube with a pyramid roof" => "4 isosceles triangle, 5 square"
+  "regular octahedron"       => "8 equilateral triangle"
+  "triangular bipyramid"     => "6 isosceles triangle"
+  else                       => "an unknown title"
+}
+
+test "every solid has the faces that its title promises" (seed: Int) {
+  for kind in Kind.all {
+    var tally = Map<Text, Int>()
+    shapes = built(kind, seed).faces.map(face => polygon_name(laid_flat(face.corners)))
+    for shape in shapes.sorted() { tally.increment(shape) }
+    expect tally.map((shape, count) => "{count} {shape}").join(", ")
+      == faces_promised_by(kind.title)
+  }
+}
+
+// The limits on grazing and on short sides are shares of the radius only if this holds.
+test "every solid is centered, and has a radius of 1" (seed: Int) {
+  for kind in Kind.all {
+    corners = built(kind, seed).corners
+    radius = corners.map(corner => corner.length()).max() else panic("a solid has corners")
+    expect solids.center(corners).length() < rounding and (radius - 1.0).abs() < rounding
+  }
 }

@@ -50,3 +50,11 @@ test "a plane at tilt 0 is level, and one at 90 is upright" {
   expect (Plane(90, 0, 0.0).flatten(point) - vec2(1.0, 3.0)).length() < flat.rounding
   expect (Plane(90, 90, 0.0).height(point) - 1.0).abs() < flat.rounding
 }
+
+// The claims about cuts are stated with `height`, so it has to be the real distance.
+test "height is the distance from the plane" (tilt: Tilt, heading: u16, place: [i8; 3]) {
+  plane = Plane(tilt, heading, 0.3)
+  point = vec3(F64(place[0]), F64(place[1]), F64(place[2])) / 100.0
+  nearest = plane.lift(plane.flatten(point))
+  expect (plane.height(point).abs() - (point - nearest).length()).abs() < flat.rounding
+}
