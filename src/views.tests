@@ -1,4 +1,5 @@
 import random
+import vectors { vec2, vec3 }
 import ./catalog { Kind }
 
 fn level_cut_of_cube() -> Cut {
@@ -27,4 +28,15 @@ test "a view is refused if it leaves a side of the cut too short to see" {
   pyramid = Kind.square_pyramid.build(edit rng)
   expect View(25, 25).shows_clearly(Cut(pyramid, Plane(0, 0, 0.6)))
   expect not View(25, 25).shows_clearly(Cut(pyramid, Plane(0, 0, 0.7)))
+}
+
+// "Level", "upright" and "from the front" only mean something if the solid stands as it's drawn.
+test "a view is from above, and keeps up up and right right" {
+  (right, front, up) = (vec3(1.0, 0.0, 0.0), vec3(0.0, -1.0, 0.0), vec3(0.0, 0.0, 1.0))
+  view = View(30, 0)
+  expect (view.project(right) - vec2(1.0, 0.0)).length() < flat.rounding
+  expect (view.project(front) - vec2(0.0, -0.5)).length() < flat.rounding
+  expect (view.project(up) - vec2(0.0, F64(0.75).sqrt())).length() < flat.rounding
+  expect view.facing(front) > 0.0 and view.facing(up) > 0.0
+  expect View(30, 40).facing(right) > 0.0
 }

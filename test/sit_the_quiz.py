@@ -11,6 +11,7 @@ import xml.etree.ElementTree as xml
 
 QUESTIONS = 2000
 MILLIMETER = 4
+ROW_HEIGHT = 228
 ROUNDING = 0.15  # Coordinates are saved to a tenth, so a length can be off by this much.
 
 
@@ -24,7 +25,18 @@ def points(element):
 
 def rows(name):
     for page in range(1, QUESTIONS // 4 + 1):
-        yield from with_class(xml.parse(f"pages/{name}-{page}.svg").getroot(), "row")
+        root = xml.parse(f"pages/{name}-{page}.svg").getroot()
+        check_rows_fit_the_page(root)
+        yield from with_class(root, "row")
+
+
+def check_rows_fit_the_page(page):
+    tops = [float(row.get("transform")[:-1].split()[1]) for row in with_class(page, "row")]
+    heights = [float(text.get("y")) for text in page if text.get("y")]
+    footer = max(heights)
+    assert max(y for y in heights if y != footer) < tops[0]
+    assert all(top + ROW_HEIGHT <= below for top, below in zip(tops, tops[1:] + [footer]))
+    assert footer < float(page.get("viewBox").split()[3])
 
 
 def cross(a, b):
@@ -66,9 +78,11 @@ def closest_fit(a, b):
 
 
 def check_fits_its_row(row):
+    first_card = float(with_class(row, "card", "right")[0].get("x"))
     for element in row.iter():
         if element.get("points"):
-            assert all(0 < p.real < 760 and 0 < p.imag < 228 for p in points(element))
+            right = 760 if element.get("class") == "choice" else first_card
+            assert all(0 < p.real < right and 0 < p.imag < ROW_HEIGHT for p in points(element))
 
 
 def is_inside(point, polygon):
@@ -79,6 +93,8 @@ def is_inside(point, polygon):
 def check_picture_is_readable(row):
     sheet, cut = points(with_class(row, "sheet")[0]), pictured_cut(row)
     assert [tuple(points(side)) for side in with_class(row, "cut", "cut behind")] == sides(cut)
+    dots = with_class(row, "crossing")
+    assert [complex(float(dot.get("cx")), float(dot.get("cy"))) for dot in dots] == cut
     assert all(is_inside(corner, sheet) for corner in cut)
     assert min(abs(end - start) for start, end in sides(cut)) >= 3 * MILLIMETER
 
@@ -86,6 +102,13 @@ def check_picture_is_readable(row):
     across, up = sheet[1] - sheet[0], sheet[3] - sheet[0]
     smaller, larger = sorted([abs(across + 1j * up), abs(across - 1j * up)])
     assert 0.345 < (larger - smaller) / (larger + smaller) < 0.755
+
+
+def check_only_hidden_lines_are_dashed(row):
+    seen = {frozenset(side) for face in with_class(row, "face") for side in sides(points(face))}
+    assert all(frozenset(points(line)) in seen for line in with_class(row, "cut"))
+    dashed = with_class(row, "cut behind", "hidden")
+    assert not any(frozenset(points(line)) in seen for line in dashed)
 
 
 def check_choices_are_readable(choices):
@@ -155,6 +178,8 @@ for line, asked, answered in zip(printed, quiz, key):
         check_fits_its_row(asked)
         check_fits_its_row(answered)
         check_picture_is_readable(asked)
+        check_only_hidden_lines_are_dashed(asked)
+        check_only_hidden_lines_are_dashed(answered)
         check_choices_are_readable(choices)
         check_key_pulls_apart_the_same_cut(asked, answered)
         check_captions(asked, answered, choices, answer)
