@@ -20,6 +20,17 @@ test "the answer is as likely to be in one place as another" {
   expect 75 <= answers.count(answer => answer == position) <= 125
 }
 
+test "where the foreshortened cut stands is no clue to the answer" {
+  var pairs = Set<(Int, Int?)>()
+  for seed in 0..200 {
+    question = ask_about_cube(Plane(0, 0, 0.1), seed)
+    lure = question.choices.find_where(choice => choice.mistake == :foreshortened)
+    pairs.add((question.answer, lure))
+  }
+
+  expect pairs.size == 4 * 3
+}
+
 test "a rectangle isn't set against other rectangles" (seed: Int) {
   // This cut is a thin strip, which looks nothing like the rectangles that are the box's faces.
   var rng = random.new(seed)

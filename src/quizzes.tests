@@ -59,3 +59,14 @@ test "the solid that's cut is the one that was dealt" {
     expect (solid.corners.size, solid.faces.size) == (expected.corners.size, expected.faces.size)
   }
 }
+
+test "a long quiz on one solid uses every tilt and every letter" {
+  asked = items(Quiz { ..mixed(1, 120), kinds: [Kind.cube] }).map(item => item.question)
+  expect Set.of(asked.map(question => question.cut.plane.tilt))
+    == Set.of(Grade.all.flat_map(grade => grade.tilts()))
+  expect Set.of(asked.map(question => question.answer)).size == 4
+}
+
+test "any solid can come first" {
+  expect Set.of(List.filled_by(200, seed => mixed(seed, 1).kind_at(0))).size == Kind.all.size
+}
