@@ -11,7 +11,7 @@
    names that one.
 2. I never have to pick between two choices that look alike.
 3. The cut has one side for each face that the sheet crosses.
-4. The sheet never grazes a corner, and no side is too short to see.
+4. The sheet never grazes a corner, and no side is too short to see, in the picture or in a choice.
 5. A slanted cut is never graded easy, and more slant never earns an easier grade.
 6. The same seed and options give me the same quiz and the same key.
 
@@ -23,5 +23,7 @@
 - A choice stands upright on a side if it's symmetric that way, and otherwise on its longest side.
 - The key's name for a cut is exact, so a cut that's nearly square is called a rectangle.
 - No solid comes up again until all that were asked for have had a turn.
+- Any file in the folder that's named exactly like a later page, such as `key-9.svg`, is removed as
+  a leftover, whoever wrote it. One such as `key-09.svg` or `key-9.svg.bak` is left alone.
 - The exit code is 2 for a wrong option, and 1 if a page can't be saved. Pages that were saved before
   the failure stay.
