@@ -2,6 +2,7 @@ import random
 import ./catalog { Kind }
 import ./flat { rounding }
 import ./planes { Tilt }
+import ./samples { closest_fit }
 
 fn built(kind: Kind) -> Solid {
   var rng = random.new(1)
@@ -47,22 +48,32 @@ fn model_cut(solid: Solid, plane: Plane) -> List<Point> {
   flat.hull(points)
 }
 
-test "a cut is the model's polygon, with its sides joined end to end" (
-  kind: Kind,
-  tilt: Tilt,
-  heading: u16,
-) {
+fn compare_with_model(kind: Kind, tilt: Tilt, heading: Int) {
   solid = built(kind)
   for step in -6..=6 {
     plane = Plane(tilt, heading, F64(step) / 8.0)
     cut = Cut(solid, plane) catch _ { continue }
     expected = model_cut(solid, plane)
     expect cut.sides.size == expected.size
-    expect Outline.of(expected) is some(outline) and outline.looks_like(cut.outline)
+    expect closest_fit(expected, cut.outline.points()) > 0.99999
     for (side, next) in flat.sides(cut.sides) {
       expect side.to == next.from
       expect plane.height(side.from).abs() < rounding
       expect expected.any(corner => (corner - plane.flatten(side.from)).length() < rounding)
     }
   }
+}
+
+test "a cut is the model's polygon, with its sides joined end to end" (
+  kind: Kind,
+  tilt: Tilt,
+  heading: u16,
+) {
+  compare_with_model(kind, tilt, heading)
+}
+
+// One of these cuts has two longest sides. Its shortest rounds to 160 steps if it stands on one of
+// them, and to 159 on the other.
+test "a cut that's only just readable is the model's polygon too" {
+  compare_with_model(:house, 75, 10)
 }
