@@ -143,3 +143,12 @@ test "files that are only named like pages are left alone" with scenarios {
     for name in names { expect read_file("out/{name}") == "mine" }
   })
 }
+
+test "a drawing of the user's own is left alone, even if it has a later page's name"
+    with scenarios {
+  with_tool(() => {
+    write_file("out/key-2024.svg", "<svg><title>My house key</title></svg>")
+    expect run_command("out -s 1 -n 1").exit_code == 0
+    expect read_file("out/key-2024.svg") == "<svg><title>My house key</title></svg>"
+  })
+}
