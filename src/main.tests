@@ -152,3 +152,28 @@ test "a drawing of the user's own is left alone, even if it has a later page's n
     expect read_file("out/key-2024.svg") == "<svg><title>My house key</title></svg>"
   })
 }
+
+type FewPages = Int where 1 <= it <= 3
+
+test "of the files that a new quiz has no use for, just the old pages go" (
+  old_pages: FewPages,
+  new_pages: FewPages,
+  drawings: [(Bool, u8, Text); 3],
+) with scenarios {
+  with_tool(() => {
+    expect run_command("out -s 1 -n {4 * old_pages - 3}").exit_code == 0
+    var mine = Map<Text, Text>()
+    for (is_key, gap, contents) in drawings {
+      mine["out/{if is_key { "key" } else { "quiz" }}-{new_pages + 1 + gap}.svg"] = contents
+    }
+
+    for path, contents in mine { write_file(path, contents) }
+    expect run_command("out -s 2 -n {4 * new_pages - 3}").exit_code == 0
+    for path, contents in mine { expect read_file(path) == contents }
+    for number in new_pages + 1..=old_pages {
+      for path in ["out/quiz-{number}.svg", "out/key-{number}.svg"] {
+        expect mine.has(path) or read_file(path) is none
+      }
+    }
+  })
+}
