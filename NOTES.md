@@ -23,7 +23,7 @@
 - A choice stands upright on a side if it's symmetric that way, and otherwise on its longest side.
 - The key's name for a cut is exact, so a cut that's nearly square is called a rectangle.
 - No solid comes up again until all that were asked for have had a turn.
-- Any file in the folder that's named exactly like a later page, such as `key-9.svg`, is removed as
-  a leftover, whoever wrote it. One such as `key-09.svg` or `key-9.svg.bak` is left alone.
+- A file is removed as an old page only if it has both a page's exact name, such as `key-9.svg`, and
+  a page's `<title>`. Other drawings, links, folders and copies such as `key-9.svg.bak` stay.
 - The exit code is 2 for a wrong option, and 1 if a page can't be saved. Pages that were saved before
   the failure stay.

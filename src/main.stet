@@ -4,7 +4,7 @@ import io
 import ./catalog { Kind }
 import ./grades { Grade }
 import ./names { polygon_name }
-import ./pages { Page, page_count }
+import ./pages { Page, has_page_title, page_count }
 import ./questions { letter }
 import ./quizzes { Count, Item, Quiz }
 
@@ -60,9 +60,10 @@ fn save_quiz(quiz: Quiz, folder: Path) {
 
 // A longer quiz may have been saved here before, and its last pages would pass for this one's.
 fn remove_pages_after(last: Int, folder: Path) {
-  for name in io.list_names(folder) {
-    if page_number(name) is some(number) and number > last {
-      io.remove("{folder}/{name}", durable: false)
+  for entry in io.list(folder) {
+    if entry.stat.kind == :file and page_number(entry.name) is some(number) and number > last {
+      path: Path = "{folder}/{entry.name}"
+      if has_page_title(io.read(path)) { io.remove(path, durable: false) }
     }
   }
 }

@@ -138,9 +138,10 @@ test "files that are only named like pages are left alone" with scenarios {
   with_tool(() => {
     expect run_command("out -s 1 -n 1").exit_code == 0
     names = ["quiz-02.svg", "quiz-+2.svg", "quiz-0.svg", "key-2.svg.bak", "key-2.png", "map-2.svg"]
-    for name in names { write_file("out/{name}", "mine") }
+    contents = each("mine", read_file("out/quiz-1.svg") else panic("it was saved"))
+    for name in names { write_file("out/{name}", contents) }
     expect run_command("out -s 2 -n 1").exit_code == 0
-    for name in names { expect read_file("out/{name}") == "mine" }
+    for name in names { expect read_file("out/{name}") == contents }
   })
 }
 
@@ -175,5 +176,15 @@ test "of the files that a new quiz has no use for, just the old pages go" (
         expect mine.has(path) or read_file(path) is none
       }
     }
+  })
+}
+
+test "a folder with a page's name is left alone, and doesn't keep old pages from going"
+    with scenarios {
+  with_tool(() => {
+    expect run_command("out -s 1 -n 8").exit_code == 0
+    write_file("out/key-8.svg/mine", "mine")
+    expect run_command("out -s 2 -n 1").exit_code == 0
+    expect read_file("out/key-8.svg/mine") == "mine" and read_file("out/quiz-2.svg") is none
   })
 }

@@ -12,6 +12,7 @@ import ./quizzes { Item, Quiz }
 import ./svg { Canvas }
 
 const style: Html = embed "style.html"
+const product = "What the Slice Shows"
 
 const rows_per_page = 4
 const header_height = 76
@@ -54,15 +55,18 @@ pub fn Page.quiz_svg(self) -> Text uses nothing {
     <text x='752' y='34' text-anchor='end'>Name ____________________________</text>
     <text x='8' y='60'>A flat sheet passes through each solid. Circle the true shape of the cut. It may be turned, flipped or resized.</text>
     """
-  @document("What the Slice Shows", header, @items.map(item => quiz_row(item)))
+  @document(product, header, @items.map(item => quiz_row(item)))
 }
 
 pub fn Page.key_svg(self) -> Text uses nothing {
   header: Html = """
     <text x='8' y='60'>Each solid is pulled apart at its cut. Under each wrong choice is the mistake that leads to it.</text>
     """
-  @document("What the Slice Shows: Key", header, @items.map(item => key_row(item)))
+  @document("{product}: Key", header, @items.map(item => key_row(item)))
 }
+
+// Tells a page of any quiz or key from someone else's file.
+pub fn has_page_title(contents: [u8]) -> Bool { contents.contains("<title>{product}") }
 
 fn Page.document(self, title: Str, header: Html, rows: [Html]) -> Text {
   var placed = List<Html>()
