@@ -13,3 +13,9 @@ code=0
 "$PROGRAM" pages --questions 0 2> errors || code=$?
 test "$code" = 2
 grep -q 'at least 1' errors
+
+# A reader that stops after the first line doesn't cut the quiz short.
+"$PROGRAM" whole --seed 3 --questions 400 > /dev/null
+"$PROGRAM" piped --seed 3 --questions 400 | head -1 > first
+test "$(cat first)" = "Quiz 3"
+diff -r whole piped
