@@ -78,6 +78,10 @@ fn page_number(name: Str) -> Int? {
 }
 
 fn main() -> u8 {
+  // Printing to a closed pipe ends the program, so it has to wait until the folder is finished.
+  claim before io.save(_, _, _) { Console.print never called }
+  claim before io.remove(_, _) { Console.print never called }
+
   options = cli.read<Options>("slice") catch e { return cli.report(e) }
   save_quiz(options.quiz(), options.folder.path()) catch e { return io.report(1, "slice: {e}") }
   0
