@@ -27,3 +27,4 @@
   a page's `<title>`. Other drawings, links, folders and copies such as `key-9.svg.bak` stay.
 - The exit code is 2 for a wrong option, and 1 if a page can't be saved. Pages that were saved before
   the failure stay.
+- The answers are printed once saving is over, so `| head` can't cut a quiz short.

@@ -44,15 +44,15 @@ fn answer_line(item: Item) -> Text uses nothing {
   "{item.number}. {letter(item.question.answer)}  {shape} ({item.kind.title}, {item.grade().name})"
 }
 
-// Only one page is in memory at a time, however long the quiz is.
-fn save_quiz(quiz: Quiz, folder: Path) {
+// Adds each page's answers to `lines` once it's saved. Only one page is in memory at a time.
+fn save_quiz(quiz: Quiz, folder: Path, edit lines: List<Text>) {
   io.make_folders(folder)
-  Console.print("Quiz {quiz.seed}")
+  lines.push("Quiz {quiz.seed}")
   for number in 1..=page_count(quiz) {
     page = Page(quiz, number)
     io.save("{folder}/quiz-{number}.svg", page.quiz_svg(), durable: false)
     io.save("{folder}/key-{number}.svg", page.key_svg(), durable: false)
-    for item in page.items { Console.print(answer_line(item)) }
+    for item in page.items { lines.push(answer_line(item)) }
   }
 
   remove_pages_after(page_count(quiz), folder)
@@ -83,6 +83,11 @@ fn main() -> u8 {
   claim before io.remove(_, _) { Console.print never called }
 
   options = cli.read<Options>("slice") catch e { return cli.report(e) }
-  save_quiz(options.quiz(), options.folder.path()) catch e { return io.report(1, "slice: {e}") }
-  0
+  var lines = List<Text>(), exit_code: u8 = 0
+  save_quiz(options.quiz(), options.folder.path(), edit lines) catch e {
+    exit_code = io.report(1, "slice: {e}")
+  }
+
+  for line in lines { Console.print(line) }
+  exit_code
 }
