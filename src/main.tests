@@ -188,3 +188,14 @@ test "a folder with a page's name is left alone, and doesn't keep old pages from
     expect read_file("out/key-8.svg/mine") == "mine" and read_file("out/quiz-2.svg") is none
   })
 }
+
+test "a save that fails doesn't leave the old key beside the new quiz" with scenarios {
+  with_tool(() => {
+    expect run_command("out -s 1 -n 12").exit_code == 0
+    remove_file("out/quiz-2.svg")
+    write_file("out/quiz-2.svg/in-the-way", "")
+    expect run_command("out -s 2 -n 12").exit_code == 1
+    expect read_file("out/quiz-1.svg") is some(page) and page.contains("Quiz 2 ")
+    expect read_file("out/key-2.svg") is none and read_file("out/key-3.svg") is none
+  })
+}
