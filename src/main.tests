@@ -1,5 +1,7 @@
 // These tests run the real main on a simulated machine.
-import server/scenarios { CommandResult, read_file, remove_file, run_command, write_file }
+import server/scenarios {
+  CommandResult, check_concurrent, read_file, remove_file, run_command, write_file,
+}
 import ./samples { items, measure, mixed }
 
 fn with_tool(scene: fn()) { scenarios.run(main, autostart: false, scene) }
@@ -198,4 +200,33 @@ test "a save that fails doesn't leave the old key beside the new quiz" with scen
     expect read_file("out/quiz-1.svg") is some(page) and page.contains("Quiz 2 ")
     expect read_file("out/key-2.svg") is none and read_file("out/key-3.svg") is none
   })
+}
+
+// Returns the footers of the pages in the folder, which say what quiz they're from.
+fn quizzes_in(folder: Str, pages: Int) -> Set<Text> {
+  var footers = Set<Text>()
+  for number in 1..=pages {
+    for name in ["quiz", "key"] {
+      page = read_file("{folder}/{name}-{number}.svg") else continue
+      footer = page.cut_text(">Quiz ").1 else continue  // A power cut can leave a page unfinished.
+      footers.add(footer.cut('<').0)
+    }
+  }
+
+  footers
+}
+
+test "whatever stops a save, the folder's pages are all of one quiz" with scenarios {
+  with_tool(() => {
+    expect run_command("out -s 1 -n 9").exit_code == 0
+    simulate(() => { _ = run_command("out -s 2 -n 5") })
+    expect quizzes_in("out", 3).size <= 1
+
+    expect run_command("out -s 3 -n 5").exit_code == 0
+    expect quizzes_in("out", 3) == Set.of(["3 · 5 questions · mixed grades"])
+  })
+}
+
+test "two runs at once leave one whole quiz" with scenarios {
+  with_tool(() => check_concurrent("out -s 1 -n 5", "out -s 2 -n 1"))
 }
