@@ -14,6 +14,7 @@
 4. The sheet never grazes a corner, and no side is too short to see, in the picture or in a choice.
 5. A slanted cut is never graded easy, and more slant never earns an easier grade.
 6. The same seed and options give me the same quiz and the same key.
+7. The pages in a folder are all of one quiz, even if a save is stopped or two are run at once.
 
 ## Other rules
 - The sheet is drawn as a ruled square, and is seen neither edge on nor squarely.
@@ -25,6 +26,8 @@
 - No solid comes up again until all that were asked for have had a turn.
 - A file is removed as an old page only if it has both a page's exact name, such as `key-9.svg`, and
   a page's `<title>`. Other drawings, links, folders and copies such as `key-9.svg.bak` stay.
-- The exit code is 2 for a wrong option, and 1 if a page can't be saved. Pages that were saved before
-  the failure stay.
+- The old quiz is removed before the new one is saved, so permissions that were set on a page aren't
+  kept. A second run in the same folder waits for the first.
+- The exit code is 2 for a wrong option, and 1 if a page can't be saved or a file with a page's name
+  can't be read or removed. Pages that were saved before the failure stay.
 - The answers are printed once saving is over, so `| head` can't cut a quiz short.

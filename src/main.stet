@@ -47,25 +47,28 @@ fn answer_line(item: Item) -> Text uses nothing {
 // Adds each page's answers to `lines` once it's saved. Only one page is in memory at a time.
 fn save_quiz(quiz: Quiz, folder: Path, edit lines: List<Text>) {
   io.make_folders(folder)
+  _lock = io.lock("{folder}/")
+  remove_old_pages(folder)
+
   lines.push("Quiz {quiz.seed}")
   for number in 1..=page_count(quiz) {
     page = Page(quiz, number)
-    io.save("{folder}/quiz-{number}.svg", page.quiz_svg(), durable: false)
-    io.save("{folder}/key-{number}.svg", page.key_svg(), durable: false)
+    io.save("{folder}/quiz-{number}.svg", page.quiz_svg())
+    io.save("{folder}/key-{number}.svg", page.key_svg())
     for item in page.items { lines.push(answer_line(item)) }
   }
-
-  remove_pages_after(page_count(quiz), folder)
 }
 
-// A longer quiz may have been saved here before, and its last pages would pass for this one's.
-fn remove_pages_after(last: Int, folder: Path) {
+// An earlier quiz's pages would pass for the new one's, so they all go before it's saved.
+fn remove_old_pages(folder: Path) {
   for entry in io.list(folder) {
-    if entry.stat.kind == :file and page_number(entry.name) is some(number) and number > last {
+    if entry.stat.kind == :file and page_number(entry.name) is some(number) and number >= 1 {
       path: Path = "{folder}/{entry.name}"
       if has_page_title(io.read(path)) { io.remove(path, durable: false) }
     }
   }
+
+  io.sync(folder)  // Otherwise a power cut could bring some back.
 }
 
 // Returns none unless this is exactly a name that a page is saved under.

@@ -208,7 +208,7 @@ fn quizzes_in(folder: Str, pages: Int) -> Set<Text> {
   for number in 1..=pages {
     for name in ["quiz", "key"] {
       page = read_file("{folder}/{name}-{number}.svg") else continue
-      footer = page.cut_text(">Quiz ").1 else continue  // A power cut can leave a page unfinished.
+      footer = page.cut_text(">Quiz ").1 else panic("a page is saved whole")
       footers.add(footer.cut('<').0)
     }
   }
