@@ -5,6 +5,14 @@
   or smaller copy of the cut is never offered as a wrong choice.
 - Is an upright cut "slanted"? We say no. Slant is the angle from level or from upright, whichever
   is nearer, with the solid standing as it's drawn.
+- How alike is too alike? We compare distances between corners, and only if two shapes have equally
+  many. In about 1 question in 60, a wrong choice's outline lies within 1.4 mm of the right one's,
+  nearly always with a different number of sides. A stricter rule would change what some seeds give.
+- Should a page name its `--solid` options? We say no. So "Quiz 7" can be several quizzes, and
+  repeating one takes its options too. If two pages' headings and grades agree as well, so do their
+  answers.
+- Should a quiz refuse to overwrite someone else's `quiz-1.svg` or `key-1.svg`? We say no, as for
+  any output file.
 
 ## Rules that must always hold
 1. Exactly one choice has the shape of the true cut, however it's turned or flipped, and the key
