@@ -1,6 +1,9 @@
 // These tests run the real main on a simulated machine.
+import file_details
+import io
 import server/scenarios {
-  CommandResult, check_concurrent, read_file, remove_file, run_command, write_file,
+  CommandResult, check_concurrent, main_host, read_file, read_file_bytes, remove_file, run_command,
+  write_file,
 }
 import ./samples { items, measure, mixed }
 
@@ -229,4 +232,77 @@ test "whatever stops a save, the folder's pages are all of one quiz" with scenar
 
 test "two runs at once leave one whole quiz" with scenarios {
   with_tool(() => check_concurrent("out -s 1 -n 5", "out -s 2 -n 1"))
+}
+
+const drawing = "<svg xmlns='http://www.w3.org/2000/svg'><title>Nets of a cube</title></svg>\n"
+
+fn make_link(target: Path, at: Path) {
+  main_host().run_function(() => { expect file_details.make_symlink(target, at) succeeds })
+}
+
+// Returns all that's in week1, with each thing's identity, time and contents.
+fn snapshot() -> List<(Text, io.Stat, List<u8>?)> {
+  entries =
+    main_host().run_function(() => io.walk("week1", _ => true) catch _ { panic("it's there") })
+  entries.map(entry => (entry.name, entry.stat, read_file_bytes("week1/{entry.name}")))
+}
+
+fn expect_refused(options: Str, in_the_way: Str) {
+  before = snapshot()
+  stderr = "slice: \"week1/{in_the_way}\" is in the way. Move it, or choose another folder.\n"
+  expect run_command("week1 {options}") == CommandResult { exit_code: 1, stderr }
+  expect snapshot() == before
+}
+
+test "a drawing with a name that the quiz needs is in the way" with scenarios {
+  with_tool(() => {
+    write_file("week1/quiz-1.svg", drawing)
+    expect_refused("-s 1 -n 4", "quiz-1.svg")
+  })
+}
+
+test "a drawing is only in the way of a quiz that's long enough to need its name" with scenarios {
+  with_tool(() => {
+    write_file("week1/key-2.svg", drawing)
+    answers = """
+      Quiz 7
+      1. A  trapezoid (pentagonal pyramid, easy)
+      2. B  trapezoid (square pyramid, easy)
+      3. A  trapezoid (square frustum, medium)
+      4. C  trapezoid (rectangular prism, hard)
+      """
+    expect run_command("week1 -s 7 -n 4") == CommandResult { stdout: answers + "\n" }
+    expect_refused("-s 8 -n 5", "key-2.svg")
+    expect quizzes_in("week1", 1) == Set.of(["7 · 4 questions · mixed grades"])
+  })
+}
+
+test "a folder is in the way, and the old quiz stays whole" with scenarios {
+  with_tool(() => {
+    if each(false, true) { expect run_command("week1 -s 1 -n 4").exit_code == 0 }
+    write_file("week1/quiz-2.svg/notes.txt", "Bring the clay.\n")
+    expect_refused("-s 7", "quiz-2.svg")
+  })
+}
+
+test "a link is in the way, wherever it points" with scenarios {
+  with_tool(() => {
+    expect run_command("week1 -s 1 -n 1").exit_code == 0
+    expect run_command("week2 -s 2 -n 1").exit_code == 0
+    targets: List<Path> = ["quiz-1.svg", "../week2/quiz-1.svg", "../week2", "gone", "quiz-2.svg"]
+    make_link(targets[each(0..5)], "week1/quiz-2.svg")
+    expect_refused("-s 7", "quiz-2.svg")
+  })
+}
+
+test "the first thing in the way is named, by page number and with the quiz before the key"
+    with scenarios {
+  with_tool(() => {
+    write_file("week1/key-9.svg", "")
+    write_file("week1/key-10.svg", drawing)
+    write_file("week1/quiz-10.svg", drawing)
+    expect_refused("-s 7 -n 40", "key-9.svg")
+    remove_file("week1/key-9.svg")
+    expect_refused("-s 7 -n 40", "quiz-10.svg")
+  })
 }
