@@ -8,6 +8,14 @@ import ./pages { Page, has_page_title, page_count }
 import ./questions { letter }
 import ./quizzes { Count, Item, Quiz }
 
+// Nothing is ever overwritten, since `save_new` only takes a name that's free.
+claim never uses files except [files.read, io.make_folders, io.lock, io.sync, io.save_new, io.remove]
+
+// A file is only removed if it's just been read, and has a page's title.
+claim before io.remove(removed, _) {
+  last io.read(removed, _) returned contents and contents.contains("<title>What the Slice Shows")
+}
+
 // Makes a quiz on the cross-sections of solids. Saves it and its key in FOLDER, and prints its
 // answers.
 data Options {

@@ -1,6 +1,7 @@
 // These tests run the real main on a simulated machine.
 import file_details
 import io
+import sim
 import server/scenarios {
   CommandResult, check_concurrent, main_host, read_file, read_file_bytes, remove_file, run_command,
   write_file,
@@ -304,5 +305,86 @@ test "the first thing in the way is named, by page number and with the quiz befo
     expect_refused("-s 7 -n 40", "key-9.svg")
     remove_file("week1/key-9.svg")
     expect_refused("-s 7 -n 40", "quiz-10.svg")
+  })
+}
+
+type Thing = file(Text) | folder | link | broken_link
+type Things = List<(FewPages, Bool, Thing)> where it.size <= 3
+
+test "a run replaces the old quiz or changes nothing, and never touches anything else" (
+  old_pages: FewPages,
+  new_pages: FewPages,
+  things: Things,
+) with scenarios {
+  with_tool(() => {
+    expect run_command("week1 -s 1 -n {4 * old_pages - 3}").exit_code == 0
+    var mine = Map<Text, Thing>()
+    for (number, is_key, thing) in things {
+      mine["{if is_key { "key" } else { "quiz" }}-{number}.svg"] = thing
+    }
+
+    for name, thing in mine {
+      if read_file("week1/{name}") is not none { remove_file("week1/{name}") }
+      match thing {
+        :file(contents) => write_file("week1/{name}", contents)
+        :folder => write_file("week1/{name}/notes.txt", "mine")
+        :link => make_link("key-1.svg", "week1/{name}")
+        :broken_link => make_link("gone", "week1/{name}")
+      }
+    }
+
+    names = ["quiz-1.svg", "key-1.svg", "quiz-2.svg", "key-2.svg", "quiz-3.svg", "key-3.svg"]
+    needed = names[..2 * new_pages]
+    options = "-s 2 -n {4 * new_pages - 3}"
+    if needed.first_where(name => mine.has(name)) is some(first) {
+      expect_refused(options, first)
+    } else {
+      kept = snapshot().filter(((name, _, _)) => mine.has(name.cut('/').0))
+      expect run_command("week1 {options}").exit_code == 0
+      expect snapshot().filter(((name, _, _)) => not needed.has(name)) == kept
+      expect needed.all(
+        name => read_file("week1/{name}") is some(page) and page.contains("Quiz 2 ")
+      )
+    }
+  })
+}
+
+test "a name in another case is in the way just if the disk ignores case" with scenarios {
+  with_tool(() => {
+    ignores_case = each(true, false)
+    main_host().edit_disk(disk => { disk.ignores_case = ignores_case })
+    expect run_command("week1 -s 1 -n 1").exit_code == 0
+    contents = each("mine", read_file("week1/quiz-1.svg") else panic("it was saved"))
+    write_file("week1/Quiz-2.SVG", contents)
+    if ignores_case {
+      expect_refused("-s 2 -n 5", "quiz-2.svg")
+    } else {
+      expect run_command("week1 -s 2 -n 5").exit_code == 0
+    }
+
+    expect read_file("week1/Quiz-2.SVG") == contents
+  })
+}
+
+test "a drawing that's saved while a run is under way isn't overwritten" with scenarios {
+  with_tool(() => {
+    var operation = 1
+    loop {
+      (folder, path) = ("out{operation}", "out{operation}/key-1.svg")
+      (ran, was_free) = sim.pause_at_file_operation(
+        operation,
+        1m,
+        () => run_command("{folder} -s 1 -n 1"),
+        _ => {
+          is_free = read_file(path) is none
+          if is_free { write_file(path, drawing) }
+          is_free
+        },
+      )
+
+      if was_free != true { break }
+      expect ran.exit_code == 1 and read_file(path) == drawing
+      operation += 1
+    }
   })
 }
