@@ -11,8 +11,8 @@
 - Should a page name its `--solid` options? We say no. So "Quiz 7" can be several quizzes, and
   repeating one takes its options too. If two pages' headings and grades agree as well, so do their
   answers.
-- Should a quiz refuse to overwrite someone else's `quiz-1.svg` or `key-1.svg`? We say no, as for
-  any output file.
+- Should an unreadable file stop a quiz that doesn't need its name, such as `key-9.svg`? We say yes.
+  It isn't in the way, but it could be an old page, and leaving that would break rule 7.
 
 ## Rules that must always hold
 1. Exactly one choice has the shape of the true cut, however it's turned or flipped, and the key
@@ -23,6 +23,8 @@
 5. A slanted cut is never graded easy, and more slant never earns an easier grade.
 6. The same seed and options give me the same quiz and the same key.
 7. The pages in a folder are all of one quiz, even if a save is stopped or two are run at once.
+8. Nothing in my folder is ever overwritten or removed, except this program's own pages.
+9. A run that's refused because something is in the way leaves my folder just as it was.
 
 ## Other rules
 - The sheet is drawn as a ruled square, and is seen neither edge on nor squarely.
@@ -34,6 +36,12 @@
 - No solid comes up again until all that were asked for have had a turn.
 - A file is removed as an old page only if it has both a page's exact name, such as `key-9.svg`, and
   a page's `<title>`. Other drawings, links, folders and copies such as `key-9.svg.bak` stay.
+- Anything else is in the way if the new quiz or its key needs its name, even an empty or unreadable
+  file or a broken link. On a disk that ignores case, that includes `Quiz-1.svg`. What a stopped save
+  left behind is never in the way.
+- A refused run exits with 1, and prints nothing on standard output. Its message names the first
+  thing in the way, by page number, with the quiz before the key.
+- If something takes a page's name while a run is under way, it stays, and the save fails there.
 - The old quiz is removed before the new one is saved, so permissions that were set on a page aren't
   kept. A second run in the same folder waits for the first.
 - The exit code is 2 for a wrong option, and 1 if a page can't be saved or a file with a page's name

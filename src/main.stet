@@ -1,6 +1,8 @@
 // The command. Only this module reaches the outside world.
 import cli
+import file_details
 import io
+import system { FileKind }
 import ./catalog { Kind }
 import ./grades { Grade }
 import ./names { polygon_name }
@@ -9,7 +11,14 @@ import ./questions { letter }
 import ./quizzes { Count, Item, Quiz }
 
 // Nothing is ever overwritten, since `save_new` only takes a name that's free.
-claim never uses files except [files.read, io.make_folders, io.lock, io.sync, io.save_new, io.remove]
+claim never uses files except [
+  files.read,
+  io.make_folders,
+  io.lock,
+  io.sync,
+  io.save_new,
+  io.remove,
+]
 
 // A file is only removed if it's just been read, and has a page's title.
 claim before io.remove(removed, _) {
@@ -52,31 +61,69 @@ fn answer_line(item: Item) -> Text uses nothing {
   "{item.number}. {letter(item.question.answer)}  {shape} ({item.kind.title}, {item.grade().name})"
 }
 
+// Something that isn't an old page has a name that the new quiz needs.
+type InTheWay { path: Text }
+
+InTheWay is Shown {
+  fn text(self) -> LogLine { "{@path} is in the way. Move it, or choose another folder." }
+}
+
 // Adds each page's answers to `lines` once it's saved. Only one page is in memory at a time.
 fn save_quiz(quiz: Quiz, folder: Path, edit lines: List<Text>) {
+  // A run that's refused changes nothing, and has nothing to print.
+  claim if fails InTheWay(_) {
+    io.remove never called and io.save_new never called and lines == old lines
+  }
+
   io.make_folders(folder)
   _lock = io.lock("{folder}/")
+  check_nothing_in_the_way(folder, page_count(quiz))
   remove_old_pages(folder)
 
   lines.push("Quiz {quiz.seed}")
   for number in 1..=page_count(quiz) {
     page = Page(quiz, number)
-    io.save("{folder}/quiz-{number}.svg", page.quiz_svg())
-    io.save("{folder}/key-{number}.svg", page.key_svg())
+    io.save_new("{folder}/quiz-{number}.svg", page.quiz_svg())
+    io.save_new("{folder}/key-{number}.svg", page.key_svg())
     for item in page.items { lines.push(answer_line(item)) }
+  }
+}
+
+// Fails with the first thing in the way. It reads later pages too, so that one that can't be read
+// stops the run while the old quiz is still whole.
+fn check_nothing_in_the_way(folder: Path, new_pages: Int) uses files.read {
+  // Some disks ignore case, so only a lookup can say whether Quiz-1.svg has quiz-1.svg's name.
+  listed = Set.of(io.list_names(folder))
+  numbers = Set.of(listed.filter_map(name => page_number(name.lower_ascii())))
+  for number in numbers.keys().sorted() {
+    is_needed = number <= new_pages
+    for name in ["quiz-{number}.svg", "key-{number}.svg"] {
+      path: Path = "{folder}/{name}"
+      found = file_details.metadata(path, follow: false) else continue
+      is_page = (listed.has(name) and is_old_page(path, found.kind)) catch e {
+        if is_needed and e.reason is :denied { false } else { fail e }
+      }
+
+      if is_needed and not is_page { fail InTheWay { path: "{path}" } }
+    }
   }
 }
 
 // An earlier quiz's pages would pass for the new one's, so they all go before it's saved.
 fn remove_old_pages(folder: Path) {
   for entry in io.list(folder) {
-    if entry.stat.kind == :file and page_number(entry.name) is some(number) and number >= 1 {
+    if page_number(entry.name) is not none {
       path: Path = "{folder}/{entry.name}"
-      if has_page_title(io.read(path)) { io.remove(path, durable: false) }
+      if is_old_page(path, entry.stat.kind) { io.remove(path, durable: false) }
     }
   }
 
   io.sync(folder)  // Otherwise a power cut could bring some back.
+}
+
+// The path has to have a page's name.
+fn is_old_page(path: Path, kind: FileKind) -> Bool {
+  kind == :file and has_page_title(io.read(path))
 }
 
 // Returns none unless this is exactly a name that a page is saved under.
@@ -85,12 +132,13 @@ fn page_number(name: Str) -> Int? {
 
   digits = try name.cut('-').1
   number = try digits.trim_suffix(".svg").to_int()
+  if number < 1 { return none }
   if name == "quiz-{number}.svg" or name == "key-{number}.svg" { number } else { none }
 }
 
 fn main() -> u8 {
   // Printing to a closed pipe ends the program, so it has to wait until the folder is finished.
-  claim before io.save(_, _, _) { Console.print never called }
+  claim before io.save_new(_, _, _) { Console.print never called }
   claim before io.remove(_, _) { Console.print never called }
 
   options = cli.read<Options>("slice") catch e { return cli.report(e) }

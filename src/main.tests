@@ -4,7 +4,7 @@ import io
 import sim
 import server/scenarios {
   CommandResult, check_concurrent, main_host, read_file, read_file_bytes, remove_file, run_command,
-  write_file,
+  set_disk_fault, write_file,
 }
 import ./samples { items, measure, mixed }
 
@@ -104,7 +104,7 @@ test "it says so if it can't save" with scenarios {
 test "pages that were saved before a failure stay, and only their answers are printed"
     with scenarios {
   with_tool(() => {
-    write_file("out/key-2.svg/in-the-way", "")
+    main_host().edit_disk(disk => { disk.denied = ["out/key-2.svg"] })
     failed = run_command("out -s 1 -n 9")
     expect failed.exit_code == 1 and failed.stderr.contains("key-2.svg")
     expect failed.stdout.lines() == run_command("whole -s 1 -n 9").stdout.lines()[..1 + 4]
@@ -198,8 +198,7 @@ test "a folder with a page's name is left alone, and doesn't keep old pages from
 test "a save that fails doesn't leave the old key beside the new quiz" with scenarios {
   with_tool(() => {
     expect run_command("out -s 1 -n 12").exit_code == 0
-    remove_file("out/quiz-2.svg")
-    write_file("out/quiz-2.svg/in-the-way", "")
+    set_disk_fault(:error_after(6))  // This many syncs get past the first page, but not the second.
     expect run_command("out -s 2 -n 12").exit_code == 1
     expect read_file("out/quiz-1.svg") is some(page) and page.contains("Quiz 2 ")
     expect read_file("out/key-2.svg") is none and read_file("out/key-3.svg") is none
@@ -305,6 +304,28 @@ test "the first thing in the way is named, by page number and with the quiz befo
     expect_refused("-s 7 -n 40", "key-9.svg")
     remove_file("week1/key-9.svg")
     expect_refused("-s 7 -n 40", "quiz-10.svg")
+  })
+}
+
+test "a file that can't be read stops a run while the old quiz is whole" with scenarios {
+  with_tool(() => {
+    expect run_command("week1 -s 1 -n 1").exit_code == 0
+    write_file("week1/quiz-2.svg", drawing)
+    main_host().run_function(() => { expect file_details.chmod("week1/quiz-2.svg", 0) succeeds })
+    expect_refused("-s 2 -n 5", "quiz-2.svg")
+
+    // A shorter quiz doesn't need the name, but can't tell that it's no page of the old one.
+    before = snapshot()
+    failed = run_command("week1 -s 2 -n 1")
+    expect failed.exit_code == 1 and failed.stderr.contains("quiz-2.svg\": access is denied")
+    expect snapshot() == before
+  })
+}
+
+test "the longest quiz is refused at once if its last page's name is taken" with scenarios {
+  with_tool(() => {
+    write_file("week1/key-2305843009213693952.svg", drawing)
+    expect_refused("-n {Int.max_value()}", "key-2305843009213693952.svg")
   })
 }
 

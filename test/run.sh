@@ -19,3 +19,17 @@ grep -q 'at least 1' errors
 "$PROGRAM" piped --seed 3 --questions 400 | head -1 > first
 test "$(cat first)" = "Quiz 3"
 diff -r whole piped
+
+# A named pipe, or a link that leads out of the folder, is in the way like anything else.
+"$PROGRAM" mine --seed 3 --questions 4 > /dev/null
+for make in mkfifo "ln -s ../whole/key-2.svg" "ln -s ../gone"; do
+  $make mine/key-2.svg
+  ls -Ali mine > before
+  code=0
+  "$PROGRAM" mine > answers 2> errors || code=$?
+  test "$code" = 1
+  test ! -s answers
+  grep -q '"mine/key-2.svg" is in the way' errors
+  ls -Ali mine | cmp - before
+  rm mine/key-2.svg
+done
