@@ -6,7 +6,7 @@ import server/scenarios {
   CommandResult, check_concurrent, main_host, read_file, read_file_bytes, remove_file, run_command,
   set_disk_fault, write_file,
 }
-import ./samples { items, measure, mixed }
+import ./samples { items, measure, mixed, words_in }
 
 fn with_tool(scene: fn()) { scenarios.run(main, autostart: false, scene) }
 
@@ -407,5 +407,66 @@ test "a drawing that's saved while a run is under way isn't overwritten" with sc
       expect ran.exit_code == 1 and read_file(path) == drawing
       operation += 1
     }
+  })
+}
+
+// Returns what's between a page's last row and its number, with the lines joined.
+fn footer_of(page: Str) -> Text {
+  below_rows = page.split_text("</g>").last() else panic("a page has rows")
+  texts = words_in(below_rows)
+  texts[..texts.size - 1].join(" ")
+}
+
+// Returns the name and the text of each file in the folder.
+fn pages_in(folder: Path) -> List<(Text, Text)> {
+  main_host().run_function(() => {
+    io.list_names(folder).map(name => (name, io.read_text("{folder}/{name}"))) catch _ {
+      panic("pages can be read")
+    }
+  })
+}
+
+fn expect_quiz(options: Str, answers: Str, files: Int, footer: Str) {
+  expect run_command("week1 {options}") == CommandResult { stdout: "{answers}\n" }
+  expect pages_in("week1").map(((_, page)) => footer_of(page)) == List.filled(files, "{footer}")
+}
+
+test "every footer names the solids that were asked for, once each and in the order of --help"
+    with scenarios {
+  with_tool(() => {
+    cubes = """
+      Quiz 7
+      1. D  rectangle (cube, easy)
+      2. C  rectangle (cube, easy)
+      3. A  square (cube, easy)
+      4. C  rectangle (cube, medium)
+      5. A  rectangle (cube, medium)
+      6. C  parallelogram (cube, medium)
+      7. C  rectangle (cube, hard)
+      8. A  isosceles triangle (cube, hard)
+      """
+    expect_quiz("-s 7 --solid cube", cubes, 4, "Quiz 7 · 8 questions · mixed grades · solids: cube")
+    expect_quiz(
+      "-s 7 -n 1 --grade hard --solid square-pyramid --solid cube --solid box --solid cube",
+      "Quiz 7\n1. A  scalene triangle (cube, hard)",
+      2,
+      "Quiz 7 · 1 question · hard · solids: cube, box, square-pyramid",
+    )
+  })
+}
+
+test "a footer with twelve solids and the longest seed isn't shortened" with scenarios {
+  with_tool(() => {
+    solids = "cube, triangular-prism, pentagonal-prism, hexagonal-prism, tetrahedron, square-pyramid, pentagonal-pyramid, hexagonal-pyramid, frustum, house, octahedron, bipyramid"
+    options = solids.split_text(", ").map(solid => "--solid {solid}").reversed().join(" ")
+    answers = """
+      Quiz -9223372036854775808
+      1. C  hexagon (regular octahedron, easy)
+      2. C  trapezoid (square frustum, easy)
+      3. C  rectangle (cube, medium)
+      4. B  hexagon (pentagonal pyramid, hard)
+      """
+    footer = "Quiz -9223372036854775808 · 4 questions · mixed grades · solids: {solids}"
+    expect_quiz("--seed=-9223372036854775808 -n 4 {options}", answers, 2, footer)
   })
 }

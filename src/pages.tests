@@ -1,4 +1,4 @@
-import ./samples { items, measure, mixed }
+import ./samples { items, measure, mixed, words_in }
 
 test "every question is on exactly one page, in order" {
   quiz = mixed(1, each(1, 4, 5, 9))
@@ -25,14 +25,6 @@ test "the key marks the answer, and explains each choice" (seed: Int) {
     words = question.choices[position].mistake?.explanation else "✓ the true shape"
     expect drawn.contains(caption(position, words).text())
   }
-}
-
-// Returns each piece of text in the drawing, in order.
-fn words_in(drawing: Str) -> List<Text> {
-  drawing.split_text("</text>").filter_map(part => {
-    tag = try part.cut_text("<text").1
-    "{try tag.cut('>').1}"
-  })
 }
 
 table grade_label(grade: Str) -> Text {

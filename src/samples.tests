@@ -81,3 +81,11 @@ fn standardized(polygon: [Point]) -> List<Point> {
   for point in polygon { spread += (point - middle).length_squared() }
   polygon.map(point => (point - middle) / spread.sqrt())
 }
+
+// Returns each piece of text in the drawing, in order.
+pub fn words_in(drawing: Str) -> List<Text> {
+  drawing.split_text("</text>").filter_map(part => {
+    tag = try part.cut_text("<text").1
+    "{try tag.cut('>').1}"
+  })
+}
