@@ -470,3 +470,47 @@ test "a footer with twelve solids and the longest seed isn't shortened" with sce
     expect_quiz("--seed=-9223372036854775808 -n 4 {options}", answers, 2, footer)
   })
 }
+
+// Returns the options that a teacher would type, who has only this footer to go by.
+fn options_from(footer: Str) -> Text {
+  options = footer.split_text(" · ").map(part => match part.replace(",", "").words().list() {
+    ["Quiz", seed] => "--seed {seed}"
+    [count, "question" | "questions"] => "--questions {count}"
+    ["mixed", "grades"] => ""
+    [grade] => "--grade {grade}"
+    else => part.replace("solids:", "--solid").replace(",", " --solid")
+  })
+
+  options.join(" ")
+}
+
+type FewQuestions = Int where 1 <= it <= 5
+
+test "any page's footer is enough to make the same quiz and key again" (
+  seed: Int?,
+  count: FewQuestions,
+  grade: Grade?,
+  solids: List<Kind>,
+) with scenarios {
+  with_tool(() => {
+    var command = "first -n {count}"
+    if seed is some(number) { command += " --seed={number}" }
+    if grade is some(wanted) { command += " --grade {wanted.name}" }
+    for kind in solids { command += " --solid {kind.name}" }
+    first = run_command(command)
+    expect first.exit_code == 0
+
+    for footer in Set.of(pages_in("first").map(((_, page)) => footer_of(page))) {
+      expect run_command("again {options_from(footer)}") == first
+      expect pages_in("again") == pages_in("first")
+    }
+  })
+}
+
+test "asking for every solid gives the same pages and footer as asking for none" with scenarios {
+  with_tool(() => {
+    options = Kind.all.map(kind => "--solid {kind.name}").reversed().join(" ")
+    expect run_command("all -s 7 -n 1 {options}") == run_command("none -s 7 -n 1")
+    expect pages_in("all") == pages_in("none")
+  })
+}
