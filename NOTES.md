@@ -8,9 +8,6 @@
 - How alike is too alike? We compare distances between corners, and only if two shapes have equally
   many. In about 1 question in 60, a wrong choice's outline lies within 1.4 mm of the right one's,
   nearly always with a different number of sides. A stricter rule would change what some seeds give.
-- Should a page name its `--solid` options? We say no. So "Quiz 7" can be several quizzes, and
-  repeating one takes its options too. If two pages' headings and grades agree as well, so do their
-  answers.
 - Should an unreadable file stop a quiz that doesn't need its name, such as `key-9.svg`? We say yes.
   It isn't in the way, but it could be an old page, and leaving that would break rule 7.
 
@@ -25,6 +22,7 @@
 7. The pages in a folder are all of one quiz, even if a save is stopped or two are run at once.
 8. Nothing in my folder is ever overwritten or removed, except this program's own pages.
 9. A run that's refused because something is in the way leaves my folder just as it was.
+10. The footer of any one page tells me all that I need to make the same quiz and key again.
 
 ## Other rules
 - The sheet is drawn as a ruled square, and is seen neither edge on nor squarely.
@@ -34,6 +32,8 @@
 - A choice stands upright on a side if it's symmetric that way, and otherwise on its longest side.
 - The key's name for a cut is exact, so a cut that's nearly square is called a rectangle.
 - No solid comes up again until all that were asked for have had a turn.
+- A footer spells solids as `--solid` takes them, once each, in the order of `--help`. It names none
+  if all 13 are in use. A long one takes two lines, and is never shortened or set smaller.
 - A file is removed as an old page only if it has both a page's exact name, such as `key-9.svg`, and
   a page's `<title>`. Other drawings, links, folders and copies such as `key-9.svg.bak` stay.
 - Anything else is in the way if the new quiz or its key needs its name, even an empty or unreadable

@@ -1,6 +1,7 @@
 // Lays questions out on SVG pages, which fit both A4 and Letter paper at 4 units to a millimeter.
 import markup
 import vectors { vec2 }
+import ./catalog { Kind }
 import ./figures
 import ./flat { Point }
 import ./grades { Grade }
@@ -26,6 +27,9 @@ const card_top = 58
 const card_size = 112
 const card_pitch = 119
 const choice_width = 94.0
+
+// This many bytes of a footer fit across the page, with room to spare.
+const footer_line_size = 128
 
 // `number` counts from 1.
 pub type Page { quiz: Quiz, number: Int, pub readonly items: List<Item> }
@@ -78,8 +82,6 @@ fn Page.document(self, title: Str, header: Html, rows: [Html]) -> Text {
       """)
   }
 
-  grades = @quiz.grade?.name else "mixed grades"
-  footer = "Quiz {@quiz.seed} · {@quiz.count.with_noun("question", "questions")} · {grades}"
   document: Html = """
     <svg xmlns='http://www.w3.org/2000/svg' width='190mm' height='254mm' viewBox='0 0 760 1016'>
     <title>{title}</title>
@@ -87,11 +89,39 @@ fn Page.document(self, title: Str, header: Html, rows: [Html]) -> Text {
     <text class='title' x='8' y='34'>{title}</text>
     {header}
     {placed}
-    <text class='small' x='8' y='1006'>{footer}</text>
-    <text class='small' x='752' y='1006' text-anchor='end'>Page {@number} of {page_count(@quiz)}</text>
+    {@footer()}
     </svg>
     """
   document.into_text() + "\n"
+}
+
+fn Page.footer(self) -> Html {
+  words = description(@quiz)
+  label = "Page {@number} of {page_count(@quiz)}"
+  size = words.size + label.size
+  if size <= footer_line_size { return bottom_line(words, label) }
+
+  // Break at a space near the middle, since the longest footer needs most of both lines.
+  upper = words.first_bytes(size / 2 + 15).cut_last(' ').0
+  """
+    <text class='small' x='8' y='993'>{upper}</text>
+    {bottom_line(words[upper.size + 1..], label)}
+    """
+}
+
+fn bottom_line(left: Str, right: Str) -> Html {
+  """
+    <text class='small' x='8' y='1006'>{left}</text>
+    <text class='small' x='752' y='1006' text-anchor='end'>{right}</text>
+    """
+}
+
+// Says all that's needed to make the quiz again. Solids are spelled as --solid takes them.
+fn description(quiz: Quiz) -> Text {
+  grades = quiz.grade?.name else "mixed grades"
+  words = "Quiz {quiz.seed} · {quiz.count.with_noun("question", "questions")} · {grades}"
+  if quiz.kinds == Kind.all { return words }
+  "{words} · solids: {quiz.kinds.map(kind => kind.name.replace("_", "-")).join(", ")}"
 }
 
 fn quiz_row(item: Item) -> Html {

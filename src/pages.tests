@@ -73,3 +73,60 @@ test "a quiz and its key say which quiz and which page they are" {
   single = Page(Quiz { ..mixed(-3, 1), grade: :hard }, 1)
   expect words_in(single.quiz_svg()).last_items(2) == ["Quiz -3 · 1 question · hard", "Page 1 of 1"]
 }
+
+test "a footer that names no solids keeps to one line, however long its numbers are" {
+  quiz = mixed(Int.min_value(), Int.max_value())
+  ending = """
+    </g>
+    <text class='small' x='8' y='1006'>Quiz -9223372036854775808 · 9,223,372,036,854,775,807 questions · mixed grades</text>
+    <text class='small' x='752' y='1006' text-anchor='end'>Page 2305843009213693952 of 2305843009213693952</text>
+    </svg>
+    """
+  expect Page(quiz, page_count(quiz)).quiz_svg().ends_with(ending + "\n")
+}
+
+// These are Helvetica's and Arial's, in thousandths of the font's size.
+table glyph_width(glyph: Char) -> Int {
+  'i' or 'l'                             => 222
+  ' ' or ',' or ':' or '·' or 'f' or 't' => 278
+  '-' or 'r'                             => 333
+  'c' or 's' or 'x' or 'y' or 'z'        => 500
+  'P'                                    => 667
+  'Q'                                    => 778
+  'm'                                    => 833
+  else                                   => 556
+}
+
+fn small_width(words: Str) -> Int {
+  (11 * words.char_list().sum(glyph => glyph_width(glyph))).ceil_div(1000)
+}
+
+test "whichever solids a footer names, it's whole, on the page and clear of the page's number" {
+  (seed, count) = each((7, 8), (Int.min_value(), 8), (Int.min_value(), 1_000_000_000))
+  for chosen in 1..1 << Kind.all.size {
+    kinds = Kind.all.filter(kind => (chosen >> Int(kind)) % 2 == 1)
+    quiz = Quiz { ..mixed(seed, count), kinds }
+    texts = words_in(Page { quiz, number: page_count(quiz), items: [] }.footer().text())
+    lines = texts[..texts.size - 1]
+    expect lines.size <= 2 and lines.join(" ") == description(quiz)
+    expect small_width(lines[0]) <= 752 - 8
+    expect small_width(texts.last_items(2).join("    ")) <= 752 - 8
+  }
+}
+
+fn baselines(drawing: Html) -> List<Int> {
+  drawing.text()
+    .split_text("<text")
+    .filter_map(tag => (try tag.cut_text(" y='").1).cut('\'').0.to_int())
+}
+
+test "a footer's two lines are clear of each other, the last row and the page's edge" {
+  (ascent, descent) = (10, 3)
+  page = Page(Quiz { ..mixed(7, 4), kinds: copy Kind.all[1..] }, 1)
+  [upper, lower, _] = baselines(page.footer()) else panic("it has two lines and a page number")
+  expect upper + descent <= lower - ascent and lower + descent <= 1016
+
+  room = upper - ascent - (header_height + 3 * row_height)
+  expect baselines(key_row(page.items[3])).all(baseline => baseline + descent < room)
+  expect picture_middle.y + picture_room.y / 2.0 < F64(room)
+}
