@@ -1,15 +1,10 @@
 # Notes
 
 ## Open questions
-- Does size count as part of a "shape"? We say no. Every choice is drawn equally wide, so a larger
-  or smaller copy of the cut is never offered as a wrong choice.
-- Is an upright cut "slanted"? We say no. Slant is the angle from level or from upright, whichever
-  is nearer, with the solid standing as it's drawn.
-- How alike is too alike? We compare distances between corners, and only if two shapes have equally
-  many. In about 1 question in 60, a wrong choice's outline lies within 1.4 mm of the right one's,
-  nearly always with a different number of sides. A stricter rule would change what some seeds give.
 - Should an unreadable file stop a quiz that doesn't need its name, such as `key-9.svg`? We say yes.
   It isn't in the way, but it could be an old page, and leaving that would break rule 7.
+- Is a page that I've edited by hand my own file? We say no. If it keeps its name and its `<title>`,
+  it's an old page, and the next quiz removes it.
 
 ## Rules that must always hold
 1. Exactly one choice has the shape of the true cut, however it's turned or flipped, and the key
@@ -25,6 +20,11 @@
 10. The footer of any one page tells me all that I need to make the same quiz and key again.
 
 ## Other rules
+- Size isn't part of shape. Every choice is drawn equally wide, so a larger or smaller copy of the
+  cut is never offered as a wrong choice.
+- An upright cut isn't slanted. Slant is the angle from level or from upright, whichever is nearer,
+  with the solid standing as it's drawn.
+- Shapes with different numbers of sides count as different, however near their outlines lie.
 - The sheet is drawn as a ruled square, and is seen neither edge on nor squarely.
 - The foreshortened cut is always a choice, so counting sides is never enough. A silhouette is tried
   next. A mistake that gives an unreadable shape, or one like another choice, makes way for another.
