@@ -1,10 +1,10 @@
 # Notes
 
 ## Open questions
-- Should an unreadable file stop a quiz that doesn't need its name, such as `key-9.svg`? We say yes.
-  It isn't in the way, but it could be an old page, and leaving that would break rule 7.
-- Is a page that I've edited by hand my own file? We say no. If it keeps its name and its `<title>`,
-  it's an old page, and the next quiz removes it.
+- In a file to mark, can a line leave out its version? We say no, and read "1 if there's only one"
+  as "write 1 if the quiz has one version". `Seat 4,AB-D` lacks a field, since guessing version 1
+  could mark a paper against the wrong key.
+- Are `Seat 2` and `seat 2` a repeated name? We say no. They're marked as two students.
 
 ## Rules that must always hold
 1. Exactly one choice has the shape of the true cut, however it's turned or flipped, and the key
@@ -18,6 +18,12 @@
 8. Nothing in my folder is ever overwritten or removed, except this program's own pages.
 9. A run that's refused because something is in the way leaves my folder just as it was.
 10. The footer of any one page tells me all that I need to make the same quiz and key again.
+11. No two versions have a question's right answer under the same letter, and they differ in nothing
+    but their labels and the order of the choices.
+12. Marking agrees with the key of the student's own version, on the right answer and on every
+    mistake. Circling the same shapes on any version gives the same report.
+13. Each student's answer to a question is counted exactly once, or the whole file is refused.
+14. Marking changes no file.
 
 ## Other rules
 - Size isn't part of shape. Every choice is drawn equally wide, so a larger or smaller copy of the
@@ -34,16 +40,35 @@
 - No solid comes up again until all that were asked for have had a turn.
 - A footer spells solids as `--solid` takes them, once each, in the order of `--help`. It names none
   if all 13 are in use. A long one takes two lines, and is never shortened or set smaller.
-- A file is removed as an old page only if it has both a page's exact name, such as `key-9.svg`, and
-  a page's `<title>`. Other drawings, links, folders and copies such as `key-9.svg.bak` stay.
+- Version 2 moves the choices of questions 1, 2 and 3 one, two and three places right, with D wrapping
+  to A, and so on in threes. Version 3 goes two, three, one, and version 4 three, one, two.
+- A quiz with one version has no version in its names, its headings or its footers.
+- A file is removed as an old page only if it has both a page's exact name, such as `key-9.svg` or
+  `key-v4-9.svg` (v1 to v4), and a page's `<title>`, even if it's been edited by hand. Other drawings,
+  links, folders and copies such as `key-9.svg.bak` stay.
 - Anything else is in the way if the new quiz or its key needs its name, even an empty or unreadable
   file or a broken link. On a disk that ignores case, that includes `Quiz-1.svg`. What a stopped save
   left behind is never in the way.
 - A refused run exits with 1, and prints nothing on standard output. Its message names the first
-  thing in the way, by page number, with the quiz before the key.
+  thing in the way, by version and then by page number, with the quiz before the key.
+- If nothing is in the way, an unreadable file with a page's name still stops a run, even one that
+  doesn't need the name. It could be an old page, and leaving that would break rule 7.
 - If something takes a page's name while a run is under way, it stays, and the save fails there.
 - The old quiz is removed before the new one is saved, so permissions that were set on a page aren't
   kept. A second run in the same folder waits for the first.
 - The exit code is 2 for a wrong option, and 1 if a page can't be saved or a file with a page's name
   can't be read or removed. Pages that were saved before the failure stay.
-- The answers are printed once saving is over, so `| head` can't cut a quiz short.
+- The answers are printed once saving is over, so `| head` can't cut a quiz short. After a failure,
+  they're printed for the pages whose quiz and key were saved in every version.
+- `--mark` without a seed, or with a folder, exits with 2.
+- In a file to mark, blank lines, byte order marks, spaces around a field and spaces among the answers
+  are ignored. Tabs and no-break spaces are spaces. A line ends with LF, CR LF or CR alone.
+- A line is bad if it lacks a field, or has an empty or repeated name, a version that the quiz lacks,
+  another character among its answers, or too many or too few. A name is repeated even if its
+  accents are encoded another way.
+- A bad line exits with 1 and prints no report. The message says what's wrong with the first one, as
+  "line 3", counting every line. A file that's unreadable, isn't UTF-8 or has no students exits with 1.
+- A report lists a question's mistakes by count, largest first, with blanks last. It lists the quiz's
+  mistakes by their exact share of the answers that weren't blank and had them on offer, highest
+  first. Both leave out what nobody chose. Ties go in this order: foreshortened, silhouette, front
+  silhouette, own face, evened out, missed face, extra face.
