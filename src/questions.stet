@@ -50,6 +50,12 @@ pub fn Question.ask(cut: Cut, view: View, edit rng: Rng) -> Question? {
   Question { cut, view, choices, answer }
 }
 
+// Returns the question with its choices moved to the right, where D wraps to A.
+pub fn Question.rotated(self, places: Position) -> Question {
+  choices = List.filled_by(choice_count, at => @choices[(at - places).floor_mod(choice_count)])
+  Question { ..self, choices, answer: (@answer + places) % choice_count }
+}
+
 fn wrong_choices(cut: Cut, view: View, edit rng: Rng) -> List<Choice> {
   claim all_differ(result)
   claim every choice in result {

@@ -5,6 +5,7 @@ import ./cuts { Cut }
 import ./grades { Grade, is_plainly_graded }
 import ./planes { Plane, Tilt }
 import ./questions { Question }
+import ./versions { Version, places_moved }
 import ./views { View, is_clear }
 
 // Every solid and tilt succeed at least once in a few hundred attempts, so only a bug gets this
@@ -32,6 +33,11 @@ pub fn Item.grade(self) -> Grade {
   claim (result == :hard) == (30 <= tilt <= 60)
 
   Grade.of(@question.cut.plane.tilt)
+}
+
+// Returns the question as a version asks it. `self` has to be in version 1's order, as it's made.
+pub fn Item.in_version(self, version: Version) -> Item {
+  Item { ..self, question: @question.rotated(places_moved(version, @number)) }
 }
 
 // Each question has its own stream of random numbers, so it can be made without the others.

@@ -70,3 +70,26 @@ test "a long quiz on one solid uses every tilt and every letter" {
 test "any solid can come first" {
   expect Set.of(List.filled_by(200, seed => mixed(seed, 1).kind_at(0))).size == Kind.all.size
 }
+
+test "each version moves the choices to the right, by turns that repeat every three questions" {
+  (version, places) = each(
+    (1, [0, 0, 0, 0, 0, 0, 0]),
+    (2, [1, 2, 3, 1, 2, 3, 1]),
+    (3, [2, 3, 1, 2, 3, 1, 2]),
+    (4, [3, 1, 2, 3, 1, 2, 3]),
+  )
+
+  for index, item in items(mixed(7, 7)) {
+    var expected = copy item.question.choices
+    for _ in 0..places[index] { expected = expected[3..] + expected[..3] }
+    moved = item.in_version(version).question
+    expect moved.choices == expected and moved.choices[moved.answer].mistake is none
+  }
+}
+
+test "four versions put a question's answer under four letters" (seed: Int) {
+  for item in items(mixed(seed, 3)) {
+    expect Set.of(List.filled_by(4, at => item.in_version(at + 1).question.answer)).size == 4
+    expect item.in_version(1) == item
+  }
+}
