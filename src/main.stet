@@ -83,8 +83,8 @@ fn save_quiz(quiz: Quiz, folder: Path, edit lines: List<Text>) {
   lines.push("Quiz {quiz.seed}")
   for number in 1..=page_count(quiz) {
     page = Page(quiz, number)
-    io.save_new("{folder}/quiz-{number}.svg", page.quiz_svg())
-    io.save_new("{folder}/key-{number}.svg", page.key_svg())
+    io.save_new("{folder}/quiz-{number}.svg", page.quiz_svg(1))
+    io.save_new("{folder}/key-{number}.svg", page.key_svg(1))
     for item in page.items { lines.push(answer_line(item)) }
   }
 }

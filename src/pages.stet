@@ -11,6 +11,7 @@ import ./planes { Tilt }
 import ./questions { Position, letter }
 import ./quizzes { Item, Quiz }
 import ./svg { Canvas }
+import ./versions { Version }
 
 const style: Html = embed "style.html"
 const product = "What the Slice Shows"
@@ -31,7 +32,7 @@ const choice_width = 94.0
 // This many bytes of a footer fit across the page, with room to spare.
 const footer_line_size = 128
 
-// `number` counts from 1.
+// `number` counts from 1. The items are in version 1's order, and any version is drawn from them.
 pub type Page { quiz: Quiz, number: Int, pub readonly items: List<Item> }
 
 pub fn page_count(quiz: Quiz) -> Int {
@@ -54,25 +55,28 @@ pub fn Page.new(quiz: Quiz, number: Int) -> Page uses nothing {
   Page { quiz, number, items }
 }
 
-pub fn Page.quiz_svg(self) -> Text uses nothing {
+pub fn Page.quiz_svg(self, version: Version) -> Text uses nothing {
   header: Html = """
     <text x='752' y='34' text-anchor='end'>Name ____________________________</text>
     <text x='8' y='60'>A flat sheet passes through each solid. Circle the true shape of the cut. It may be turned, flipped or resized.</text>
     """
-  @document(product, header, @items.map(item => quiz_row(item)))
+  @document(version, product, header, @items.map(item => quiz_row(item.in_version(version))))
 }
 
-pub fn Page.key_svg(self) -> Text uses nothing {
+pub fn Page.key_svg(self, version: Version) -> Text uses nothing {
   header: Html = """
     <text x='8' y='60'>Each solid is pulled apart at its cut. Under each wrong choice is the mistake that leads to it.</text>
     """
-  @document("{product}: Key", header, @items.map(item => key_row(item)))
+  rows = @items.map(item => key_row(item.in_version(version)))
+  @document(version, "{product}: Key", header, rows)
 }
 
 // Tells a page of any quiz or key from someone else's file.
 pub fn has_page_title(contents: [u8]) -> Bool { contents.contains("<title>{product}") }
 
-fn Page.document(self, title: Str, header: Html, rows: [Html]) -> Text {
+fn Page.document(self, version: Version, title: Str, header: Html, rows: [Html]) -> Text {
+  require version <= @quiz.versions
+
   var placed = List<Html>()
   for at, row in rows {
     placed.push("""
@@ -87,16 +91,22 @@ fn Page.document(self, title: Str, header: Html, rows: [Html]) -> Text {
     <title>{title}</title>
     {style}<rect width='760' height='1016' fill='white'/>
     <text class='title' x='8' y='34'>{title}</text>
-    {header}
+    {@version_label(version)}{header}
     {placed}
-    {@footer()}
+    {@footer(version)}
     </svg>
     """
   document.into_text() + "\n"
 }
 
-fn Page.footer(self) -> Html {
-  words = description(@quiz)
+// This goes between the title and the student's name.
+fn Page.version_label(self, version: Version) -> Html {
+  if @quiz.versions == 1 { return "" }
+  "<text class='heading' x='392' y='34'>Version {version}</text>\n"
+}
+
+fn Page.footer(self, version: Version) -> Html {
+  words = description(@quiz, if @quiz.versions == 1 { none } else { version })
   label = "Page {@number} of {page_count(@quiz)}"
   size = words.size + label.size
   if size <= footer_line_size { return bottom_line(words, label) }
@@ -116,10 +126,12 @@ fn bottom_line(left: Str, right: Str) -> Html {
     """
 }
 
-// Says all that's needed to make the quiz again. Solids are spelled as --solid takes them.
-fn description(quiz: Quiz) -> Text {
+// Says all that's needed to make the quiz again, and which version this is if one is given. Solids
+// are spelled as --solid takes them.
+fn description(quiz: Quiz, version: Version?) -> Text {
+  which = if version is some(number) { " · version {number} of {quiz.versions}" } else { "" }
   grades = quiz.grade?.name else "mixed grades"
-  words = "Quiz {quiz.seed} · {quiz.count.with_noun("question", "questions")} · {grades}"
+  words = "Quiz {quiz.seed}{which} · {quiz.count.with_noun("question", "questions")} · {grades}"
   if quiz.kinds == Kind.all { return words }
   "{words} · solids: {quiz.kinds.map(kind => kind.name.replace("_", "-")).join(", ")}"
 }

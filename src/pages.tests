@@ -9,7 +9,7 @@ test "every question is on exactly one page, in order" {
 }
 
 test "the quiz draws the right choice just like the wrong ones" {
-  drawn = Page(mixed(1, 6), 2).quiz_svg()
+  drawn = Page(mixed(1, 6), 2).quiz_svg(1)
   expect drawn.count("class='card'") == 8 and drawn.count("class='choice' fill='#ffe2a0'") == 8
   expect drawn.contains(">5. ") and drawn.contains("Page 2 of 2")
 }
@@ -17,7 +17,7 @@ test "the quiz draws the right choice just like the wrong ones" {
 test "the key marks the answer, and explains each choice" (seed: Int) {
   page = Page(mixed(seed, 1), 1)
   question = page.items[0].question
-  drawn = page.key_svg()
+  drawn = page.key_svg(1)
   expect drawn.count("class='right'") == 1
   expect drawn.contains("class='right' x='{card_left(question.answer)}'")
   expect drawn.contains(": {letter(question.answer)}, ")
@@ -64,14 +64,43 @@ test "the key gives the measured shape, grade, tilt and counts" (seed: Int) {
 
 test "a quiz and its key say which quiz and which page they are" {
   page = Page(mixed(12, 9), 2)
-  expect words_in(page.quiz_svg())[0] == "What the Slice Shows"
-  expect words_in(page.key_svg())[0] == "What the Slice Shows: Key"
-  for drawn in [page.quiz_svg(), page.key_svg()] {
+  expect words_in(page.quiz_svg(1))[0] == "What the Slice Shows"
+  expect words_in(page.key_svg(1))[0] == "What the Slice Shows: Key"
+  for drawn in [page.quiz_svg(1), page.key_svg(1)] {
     expect words_in(drawn).last_items(2) == ["Quiz 12 · 9 questions · mixed grades", "Page 2 of 3"]
   }
 
   single = Page(Quiz { ..mixed(-3, 1), grade: :hard }, 1)
-  expect words_in(single.quiz_svg()).last_items(2) == ["Quiz -3 · 1 question · hard", "Page 1 of 1"]
+  expect words_in(single.quiz_svg(1)).last_items(2)
+    == ["Quiz -3 · 1 question · hard", "Page 1 of 1"]
+}
+
+test "each version's quiz and key say which version they are, at the top and in the footer" {
+  (page, version) = (Page(Quiz { ..mixed(7, 8), versions: 3 }, 2), each(1, 2, 3))
+  for drawn in [page.quiz_svg(version), page.key_svg(version)] {
+    expect words_in(drawn)[1] == "Version {version}"
+    expect words_in(drawn).last_items(2)
+      == ["Quiz 7 · version {version} of 3 · 8 questions · mixed grades", "Page 2 of 2"]
+  }
+}
+
+test "version 1 is the plain quiz with two labels" {
+  (plain, page) = (Page(mixed(7, 4), 1), Page(Quiz { ..mixed(7, 4), versions: 2 }, 1))
+  label = page.version_label(1)
+  for (drawn, expected) in [
+    (page.quiz_svg(1), plain.quiz_svg(1)),
+    (page.key_svg(1), plain.key_svg(1)),
+  ] {
+    expect drawn.replace(label.text(), "").replace(" · version 1 of 2", "") == expected
+  }
+}
+
+test "a version's quiz and key both have that version's order" {
+  (page, version) = (Page(Quiz { ..mixed(7, 8), versions: 4 }, 2), each(2, 3, 4))
+  for item in page.items {
+    expect page.quiz_svg(version).contains(quiz_row(item.in_version(version)).text())
+    expect page.key_svg(version).contains(key_row(item.in_version(version)).text())
+  }
 }
 
 test "a footer that names no solids keeps to one line, however long its numbers are" {
@@ -82,7 +111,7 @@ test "a footer that names no solids keeps to one line, however long its numbers 
     <text class='small' x='752' y='1006' text-anchor='end'>Page 2305843009213693952 of 2305843009213693952</text>
     </svg>
     """
-  expect Page(quiz, page_count(quiz)).quiz_svg().ends_with(ending + "\n")
+  expect Page(quiz, page_count(quiz)).quiz_svg(1).ends_with(ending + "\n")
 }
 
 // These are Helvetica's and Arial's, in thousandths of the font's size.
@@ -90,7 +119,7 @@ table glyph_width(glyph: Char) -> Int {
   'i' or 'l'                             => 222
   ' ' or ',' or ':' or '·' or 'f' or 't' => 278
   '-' or 'r'                             => 333
-  'c' or 's' or 'x' or 'y' or 'z'        => 500
+  'c' or 's' or 'v' or 'x' or 'y' or 'z' => 500
   'P'                                    => 667
   'Q'                                    => 778
   'm'                                    => 833
@@ -102,13 +131,23 @@ fn small_width(words: Str) -> Int {
 }
 
 test "whichever solids a footer names, it's whole, on the page and clear of the page's number" {
-  (seed, count) = each((7, 8), (Int.min_value(), 8), (Int.min_value(), 1_000_000_000))
+  (seed, count, versions) = each(
+    (7, 8, 1),
+    (Int.min_value(), 8, 1),
+    (Int.min_value(), 1_000_000_000, 1),
+    (7, 8, 4),
+    (Int.min_value(), 8, 4),
+    (Int.min_value(), 999_999, 4),
+    (Int.min_value(), 1_000_000, 4),
+  )
+
+  version: Version? = if versions == 1 { none } else { versions }
   for chosen in 1..1 << Kind.all.size {
     kinds = Kind.all.filter(kind => (chosen >> Int(kind)) % 2 == 1)
-    quiz = Quiz { ..mixed(seed, count), kinds }
-    texts = words_in(Page { quiz, number: page_count(quiz), items: [] }.footer().text())
+    quiz = Quiz { ..mixed(seed, count), kinds, versions }
+    texts = words_in(Page { quiz, number: page_count(quiz), items: [] }.footer(versions).text())
     lines = texts[..texts.size - 1]
-    expect lines.size <= 2 and lines.join(" ") == description(quiz)
+    expect lines.size <= 2 and lines.join(" ") == description(quiz, version)
     expect small_width(lines[0]) <= 752 - 8
     expect small_width(texts.last_items(2).join("    ")) <= 752 - 8
   }
@@ -123,7 +162,7 @@ fn baselines(drawing: Html) -> List<Int> {
 test "a footer's two lines are clear of each other, the last row and the page's edge" {
   (ascent, descent) = (10, 3)
   page = Page(Quiz { ..mixed(7, 4), kinds: copy Kind.all[1..] }, 1)
-  [upper, lower, _] = baselines(page.footer()) else panic("it has two lines and a page number")
+  [upper, lower, _] = baselines(page.footer(1)) else panic("it has two lines and a page number")
   expect upper + descent <= lower - ascent and lower + descent <= 1016
 
   room = upper - ascent - (header_height + 3 * row_height)

@@ -16,7 +16,7 @@ pub type Count = Int where it >= 1, "must be at least 1"
 pub type Kinds = List<Kind> where it.size > 0
 
 // Without a grade, the questions go from easy to hard.
-pub data Quiz { seed: Int, count: Count, grade: Grade?, kinds: Kinds }
+pub data Quiz { seed: Int, count: Count, grade: Grade?, kinds: Kinds, versions: Version = 1 }
 
 // A question as it's printed. `number` counts from 1.
 pub type Item { pub readonly number: Int, pub readonly kind: Kind, pub readonly question: Question }
