@@ -9,6 +9,7 @@ import ./names { polygon_name }
 import ./pages { Page, has_page_title, page_count }
 import ./questions { letter }
 import ./quizzes { Count, Item, Quiz }
+import ./versions { Version }
 
 // Nothing is ever overwritten, since `save_new` only takes a name that's free.
 claim never uses files except [
@@ -33,6 +34,8 @@ data Options {
   questions: Count = 8,  // how many questions to ask
   grade: Grade?,         // use only this grade, in place of going from easy to hard
   solids: List<Kind>,    // use only this solid
+  // how many versions to make, up to 4, with the choices in different orders
+  versions: Version = 1,
 }
 
 Options is cli.Cli {
@@ -40,12 +43,13 @@ Options is cli.Cli {
   seed as "-s --seed N",
   questions as "-n --questions N",
   grade as "--grade",
-  solids as "--solid"
+  solids as "--solid",
+  versions as "--versions N"
 }
 
 fn Options.quiz(self) -> Quiz {
   claim if @seed is some(seed) { result.seed == seed }
-  claim result.count == @questions and result.grade == @grade
+  claim result.count == @questions and result.grade == @grade and result.versions == @versions
   claim every kind in result.kinds { @solids.is_empty() or @solids.has(kind) }
 
   Quiz {
@@ -53,12 +57,14 @@ fn Options.quiz(self) -> Quiz {
     count: @questions,
     grade: @grade,
     kinds: Kind.all.filter(kind => @solids.is_empty() or @solids.has(kind)),
+    versions: @versions,
   }
 }
 
-fn answer_line(item: Item) -> Text uses nothing {
+fn answer_line(item: Item, versions: Version) -> Text uses nothing {
   shape = polygon_name(item.question.cut.polygon())
-  "{item.number}. {letter(item.question.answer)}  {shape} ({item.kind.title}, {item.grade().name})"
+  letters = List.filled_by(versions, at => letter(item.in_version(at + 1).question.answer))
+  "{item.number}. {letters.join(" ")}  {shape} ({item.kind.title}, {item.grade().name})"
 }
 
 // Something that isn't an old page has a name that the new quiz needs.
@@ -68,7 +74,8 @@ InTheWay is Shown {
   fn text(self) -> LogLine { "{@path} is in the way. Move it, or choose another folder." }
 }
 
-// Adds each page's answers to `lines` once it's saved. Only one page is in memory at a time.
+// Adds each page's answers to `lines` once it's saved in every version. Only one page is in memory
+// at a time.
 fn save_quiz(quiz: Quiz, folder: Path, edit lines: List<Text>) {
   // A run that's refused changes nothing, and has nothing to print.
   claim if fails InTheWay(_) {
@@ -77,27 +84,31 @@ fn save_quiz(quiz: Quiz, folder: Path, edit lines: List<Text>) {
 
   io.make_folders(folder)
   _lock = io.lock("{folder}/")
-  check_nothing_in_the_way(folder, page_count(quiz))
+  check_nothing_in_the_way(folder, quiz)
   remove_old_pages(folder)
 
   lines.push("Quiz {quiz.seed}")
   for number in 1..=page_count(quiz) {
     page = Page(quiz, number)
-    io.save_new("{folder}/quiz-{number}.svg", page.quiz_svg(1))
-    io.save_new("{folder}/key-{number}.svg", page.key_svg(1))
-    for item in page.items { lines.push(answer_line(item)) }
+    for version in 1..=quiz.versions {
+      id = PageId { version: quiz.label(version), number }
+      io.save_new("{folder}/{id.quiz_name()}", page.quiz_svg(version))
+      io.save_new("{folder}/{id.key_name()}", page.key_svg(version))
+    }
+
+    for item in page.items { lines.push(answer_line(item, quiz.versions)) }
   }
 }
 
-// Fails with the first thing in the way. It reads later pages too, so that one that can't be read
-// stops the run while the old quiz is still whole.
-fn check_nothing_in_the_way(folder: Path, new_pages: Int) uses files.read {
+// Fails with the first thing in the way. It then reads the other pages too, so that one that can't
+// be read stops the run while the old quiz is still whole.
+fn check_nothing_in_the_way(folder: Path, quiz: Quiz) uses files.read {
   // Some disks ignore case, so only a lookup can say whether Quiz-1.svg has quiz-1.svg's name.
   listed = Set.of(io.list_names(folder))
-  numbers = Set.of(listed.filter_map(name => page_number(name.lower_ascii())))
-  for number in numbers.keys().sorted() {
-    is_needed = number <= new_pages
-    for name in ["quiz-{number}.svg", "key-{number}.svg"] {
+  ids = Set.of(listed.filter_map(name => PageId.of(name.lower_ascii())))
+  for id in ids.keys().sorted_by(it => (not it.is_in(quiz), it.version else 0, it.number)) {
+    is_needed = id.is_in(quiz)
+    for name in [id.quiz_name(), id.key_name()] {
       path: Path = "{folder}/{name}"
       found = file_details.metadata(path, follow: false) else continue
       is_page = (listed.has(name) and is_old_page(path, found.kind)) catch e {
@@ -112,7 +123,7 @@ fn check_nothing_in_the_way(folder: Path, new_pages: Int) uses files.read {
 // An earlier quiz's pages would pass for the new one's, so they all go before it's saved.
 fn remove_old_pages(folder: Path) {
   for entry in io.list(folder) {
-    if page_number(entry.name) is not none {
+    if PageId.of(entry.name) is not none {
       path: Path = "{folder}/{entry.name}"
       if is_old_page(path, entry.stat.kind) { io.remove(path, durable: false) }
     }
@@ -126,14 +137,46 @@ fn is_old_page(path: Path, kind: FileKind) -> Bool {
   kind == :file and has_page_title(io.read(path))
 }
 
-// Returns none unless this is exactly a name that a page is saved under.
-fn page_number(name: Str) -> Int? {
-  claim if result is some(number) { name == "quiz-{number}.svg" or name == "key-{number}.svg" }
+// What the names of a page's two files say. A quiz with only one version has none in its names.
+data PageId { version: Version?, number: Int }
 
-  digits = try name.cut('-').1
-  number = try digits.trim_suffix(".svg").to_int()
-  if number < 1 { return none }
-  if name == "quiz-{number}.svg" or name == "key-{number}.svg" { number } else { none }
+fn PageId.quiz_name(self) -> Text { "quiz-{@ending()}" }
+fn PageId.key_name(self) -> Text { "key-{@ending()}" }
+
+fn PageId.ending(self) -> Text {
+  if @version is some(version) { "v{version}-{@number}.svg" } else { "{@number}.svg" }
+}
+
+// Returns none unless this is exactly a name that a page is saved under.
+fn PageId.of(name: Str) -> PageId? {
+  claim if result is some(id) {
+    if id.version is some(version) {
+      name == "quiz-v{version}-{id.number}.svg" or name == "key-v{version}-{id.number}.svg"
+    } else {
+      name == "quiz-{id.number}.svg" or name == "key-{id.number}.svg"
+    }
+  }
+
+  id = match name.trim_suffix(".svg").split('-').list() {
+    [_, number] => PageId { version: none, number: try number.to_int() }
+    [_, version, number] => PageId {
+      version: try Version.of(try version.trim_prefix("v").to_int()),
+      number: try number.to_int(),
+    }
+    else => return none
+  }
+
+  if id.number >= 1 and (name == id.quiz_name() or name == id.key_name()) { id } else { none }
+}
+
+fn PageId.is_in(self, quiz: Quiz) -> Bool {
+  has_version = if @version is some(version) {
+    quiz.versions > 1 and version <= quiz.versions
+  } else {
+    quiz.versions == 1
+  }
+
+  has_version and @number <= page_count(quiz)
 }
 
 fn main() -> u8 {

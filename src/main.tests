@@ -74,7 +74,10 @@ test "it keeps to the grade and the solids that are asked for" with scenarios {
 
 test "wrong options are refused" with scenarios {
   with_tool(() => {
-    for arguments in ["-n 0", "-n -1", "--seed x", "--grade brutal", "--solid sphere"] {
+    for arguments in [
+      "-n 0", "-n -1", "--seed x", "--grade brutal", "--solid sphere", "--versions 0",
+      "--versions 5",
+    ] {
       refused = run_command("out {arguments}")
       expect refused.exit_code == 2 and refused.stdout == ""
     }
@@ -475,6 +478,7 @@ test "a footer with twelve solids and the longest seed isn't shortened" with sce
 fn options_from(footer: Str) -> Text {
   options = footer.split_text(" · ").map(part => match part.replace(",", "").words().list() {
     ["Quiz", seed] => "--seed {seed}"
+    ["version", _, "of", versions] => "--versions {versions}"
     [count, "question" | "questions"] => "--questions {count}"
     ["mixed", "grades"] => ""
     [grade] => "--grade {grade}"
@@ -491,9 +495,10 @@ test "any page's footer is enough to make the same quiz and key again" (
   count: FewQuestions,
   grade: Grade?,
   solids: List<Kind>,
+  versions: Version,
 ) with scenarios {
   with_tool(() => {
-    var command = "first -n {count}"
+    var command = "first -n {count} --versions {versions}"
     if seed is some(number) { command += " --seed={number}" }
     if grade is some(wanted) { command += " --grade {wanted.name}" }
     for kind in solids { command += " --solid {kind.name}" }
@@ -513,4 +518,127 @@ test "asking for every solid gives the same pages and footer as asking for none"
     expect run_command("all -s 7 -n 1 {options}") == run_command("none -s 7 -n 1")
     expect pages_in("all") == pages_in("none")
   })
+}
+
+fn names_in(folder: Path) -> List<Text> { pages_in(folder).map(((name, _)) => name) }
+
+test "four versions have a quiz, a key and a printed letter each, and one version replaces them"
+    with scenarios {
+  with_tool(() => {
+    answers = """
+      Quiz 7
+      1. A B C D  trapezoid (pentagonal pyramid, easy)
+      2. B D A C  trapezoid (square pyramid, easy)
+      3. A D B C  trapezoid (square frustum, medium)
+      4. C D A B  trapezoid (rectangular prism, hard)
+      """
+    expect run_command("week1 -s 7 -n 4 --versions 4") == CommandResult { stdout: answers + "\n" }
+    expect names_in("week1").size == 8
+    page = Page(Quiz { ..mixed(7, 4), versions: 4 }, 1)
+    for version in 1..=4 {
+      expect read_file("week1/quiz-v{version}-1.svg") == page.quiz_svg(version)
+      expect read_file("week1/key-v{version}-1.svg") == page.key_svg(version)
+    }
+
+    single = CommandResult { stdout: "Quiz 7\n1. A  trapezoid (pentagonal pyramid, easy)\n" }
+    expect run_command("week1 -s 7 -n 1 --versions 1") == single
+    expect names_in("week1") == ["key-1.svg", "quiz-1.svg"]
+    expect run_command("plain -s 7 -n 1") == single and pages_in("plain") == pages_in("week1")
+  })
+}
+
+test "a quiz leaves no page of the one before, whatever versions they have" with scenarios {
+  with_tool(() => {
+    (before, after) = (each(1, 2, 4), each(1, 2, 3))
+    expect run_command("week1 -s 1 -n 5 --versions {before}").exit_code == 0
+    expect run_command("week1 -s 2 -n 1 --versions {after}").exit_code == 0
+    expect run_command("fresh -s 2 -n 1 --versions {after}").exit_code == 0
+    expect pages_in("week1") == pages_in("fresh")
+  })
+}
+
+test "a page that's renamed is kept, unless its new name has v1 to v4" with scenarios {
+  with_tool(() => {
+    expect run_command("out -s 1 -n 1").exit_code == 0
+    page = read_file("out/quiz-1.svg") else panic("it was saved")
+    endings = ["v0-1", "v5-1", "v02-1", "v+2-1", "2-1", "vv2-1", "v2-0", "v2-01", "v2", "v2-1-1"]
+    names = endings.map(ending => "quiz-{ending}.svg") + ["my-quiz-1.svg", "key-v2-1.svg.bak"]
+    for name in names { write_file("out/{name}", page) }
+    write_file("out/key-v4-9.svg", page)
+    expect run_command("out -s 2 -n 1 --versions 2").exit_code == 0
+    for name in names { expect read_file("out/{name}") == page }
+    expect read_file("out/key-v4-9.svg") is none
+  })
+}
+
+test "the first thing in the way is named by version, and only names that are needed count"
+    with scenarios {
+  with_tool(() => {
+    in_the_way = ["key-v1-2.svg", "quiz-v2-1.svg", "key-v2-1.svg", "quiz-v2-2.svg"]
+    unneeded = ["quiz-1.svg", "quiz-v1-3.svg", "quiz-v3-1.svg"]
+    for name in in_the_way[..] + unneeded { write_file("week1/{name}", drawing) }
+    for name in in_the_way {
+      expect_refused("-s 7 -n 5 --versions 2", name)
+      remove_file("week1/{name}")
+    }
+
+    expect run_command("week1 -s 7 -n 5 --versions 2").exit_code == 0
+    for name in unneeded { expect read_file("week1/{name}") == drawing }
+
+    // A quiz with one version has no use for v1's names.
+    remove_file("week1/quiz-1.svg")
+    expect run_command("week1 -s 7 -n 9").exit_code == 0
+    expect read_file("week1/quiz-v1-3.svg") == drawing
+  })
+}
+
+test "what's in the way is named before an unreadable file, which still stops the run"
+    with scenarios {
+  with_tool(() => {
+    unneeded = each("quiz-1.svg", "key-v1-2.svg", "key-v3-1.svg")
+    for name in [unneeded, "key-v2-1.svg"] { write_file("week1/{name}", drawing) }
+    main_host().run_function(() => { expect file_details.chmod("week1/{unneeded}", 0) succeeds })
+    expect_refused("-s 7 -n 1 --versions 2", "key-v2-1.svg")
+
+    remove_file("week1/key-v2-1.svg")
+    before = snapshot()
+    failed = run_command("week1 -s 7 -n 1 --versions 2")
+    expect failed.exit_code == 1 and failed.stderr.contains("{unneeded}\": access is denied")
+    expect snapshot() == before
+  })
+}
+
+test "a version's name in another case is in the way if the disk ignores case" with scenarios {
+  with_tool(() => {
+    main_host().edit_disk(disk => { disk.ignores_case = true })
+    write_file("week1/Key-V2-1.svg", drawing)
+    expect_refused("-s 7 -n 1 --versions 2", "key-v2-1.svg")
+  })
+}
+
+test "a page's answers aren't printed until it's saved in every version" with scenarios {
+  with_tool(() => {
+    main_host().edit_disk(disk => { disk.denied = ["out/key-v2-2.svg"] })
+    failed = run_command("out -s 1 -n 5 --versions 2")
+    whole = run_command("whole -s 1 -n 5 --versions 2")
+    expect failed.exit_code == 1 and failed.stdout.lines() == whole.stdout.lines()[..1 + 4]
+  })
+}
+
+test "whatever stops a save with versions, the folder's pages are all of one quiz" with scenarios {
+  with_tool(() => {
+    expect run_command("out -s 1 -n 1 --versions 3").exit_code == 0
+    simulate(() => { _ = run_command("out -s 2 -n 1 --versions 2") })
+    footers = ["quiz", "key"]
+      .flat_map(kind => {
+        ["v1", "v2", "v3"].filter_map(version => read_file("out/{kind}-{version}-1.svg"))
+      })
+      .map(page => footer_of(page))
+
+    expect ["Quiz 1 ", "Quiz 2 "].any(quiz => footers.all(footer => footer.starts_with(quiz)))
+  })
+}
+
+test "two runs at once leave one whole quiz, even if only one has versions" with scenarios {
+  with_tool(() => check_concurrent("out -s 1 -n 1 --versions 2", "out -s 2 -n 1"))
 }

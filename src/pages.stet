@@ -101,12 +101,12 @@ fn Page.document(self, version: Version, title: Str, header: Html, rows: [Html])
 
 // This goes between the title and the student's name.
 fn Page.version_label(self, version: Version) -> Html {
-  if @quiz.versions == 1 { return "" }
-  "<text class='heading' x='392' y='34'>Version {version}</text>\n"
+  number = @quiz.label(version) else return ""
+  "<text class='heading' x='392' y='34'>Version {number}</text>\n"
 }
 
 fn Page.footer(self, version: Version) -> Html {
-  words = description(@quiz, if @quiz.versions == 1 { none } else { version })
+  words = description(@quiz, @quiz.label(version))
   label = "Page {@number} of {page_count(@quiz)}"
   size = words.size + label.size
   if size <= footer_line_size { return bottom_line(words, label) }

@@ -18,6 +18,12 @@ pub type Kinds = List<Kind> where it.size > 0
 // Without a grade, the questions go from easy to hard.
 pub data Quiz { seed: Int, count: Count, grade: Grade?, kinds: Kinds, versions: Version = 1 }
 
+// Returns the number that a version goes by, on its pages and in their names. A quiz with only one
+// version doesn't number it.
+pub fn Quiz.label(self, version: Version) -> Version? {
+  if @versions == 1 { none } else { version }
+}
+
 // A question as it's printed. `number` counts from 1.
 pub type Item { pub readonly number: Int, pub readonly kind: Kind, pub readonly question: Question }
   // No question is asked with a picture that hides the cut or gives it away.
