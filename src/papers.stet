@@ -1,0 +1,97 @@
+// Reads a class's answers from a file that has a line such as `Seat 4,2,AB-D` for each student.
+import unicode
+import ./questions { Position }
+import ./quizzes { Quiz }
+import ./versions { Version }
+
+// An answer is the position of the choice that was circled, or none if it's blank.
+pub data Paper { name: Text, version: Version, answers: List<Position?> }
+
+pub type Refusal = bad_line(number: Int, problem: Problem) | no_students
+
+pub type Problem =
+  | missing_field
+  | empty_name
+  | repeated_name(Text)
+  | unknown_version(found: Text, versions: Version)
+  | stray_character(Text)
+  | wrong_count(found: Int, questions: Int)
+
+pub Refusal is Shown {
+  fn text(self) -> LogLine {
+    match self {
+      :bad_line(number, problem) => "line {number}: {problem}"
+      :no_students => "the file has no students"
+    }
+  }
+}
+
+Problem is Shown {
+  fn text(self) -> LogLine {
+    match self {
+      :missing_field => "expected a name, a version and answers, as in Seat 4,1,AB-D"
+      :empty_name => "the name is empty"
+      :repeated_name(name) => "the name {name} is repeated"
+      :unknown_version(found, versions) => "there's no version {found} with --versions {versions}"
+      :stray_character(found) => "{found} isn't an answer. Use A to D, or - for a blank"
+      :wrong_count(found, questions) =>
+        "the number of answers is {found}, and should be {questions}"
+    }
+  }
+}
+
+// Returns every student's paper, in the file's order, or refuses the whole file.
+pub fn read_papers(file: Str, quiz: Quiz) -> List<Paper> {
+  var papers = List<Paper>(), names = Set<Text>()
+  for at, line in lines_of(file) {
+    if line.is_blank() { continue }
+    paper = read_paper(line, quiz) catch problem { fail Refusal.bad_line(at + 1, problem) }
+    if not names.add(unicode.nfc(paper.name)) {
+      fail Refusal.bad_line(at + 1, :repeated_name(paper.name))
+    }
+
+    papers.push(paper)
+  }
+
+  if papers.is_empty() { fail Refusal.no_students }
+  papers
+}
+
+// Some spreadsheets end a line with CR alone. A name can have commas, so if that didn't count, the
+// whole class would pass for one student. Files that were joined have several byte order marks.
+fn lines_of(file: Str) -> List<Text> {
+  plain = file.replace("\u{feff}", "").replace("\r\n", "\n").replace("\r", "\n")
+  plain.lines().map(line => "{line}")
+}
+
+fn read_paper(line: Str, quiz: Quiz) -> Paper {
+  (rest, some(letters)) = line.cut_last(',') else fail Problem.missing_field
+  (name, some(digits)) = rest.cut_last(',') else fail Problem.missing_field
+  if name.is_blank() { fail Problem.empty_name }
+  version = read_version(unicode.trim(digits), quiz.versions)
+
+  var answers = List<Position?>()
+  for character in letters.chars {
+    if not character.is_space() { answers.push(read_answer(character)) }
+  }
+
+  if answers.size != quiz.count { fail Problem.wrong_count(answers.size, quiz.count) }
+  Paper { name: unicode.trim(name), version, answers }
+}
+
+fn read_version(digits: Str, versions: Version) -> Version {
+  if digits.is_empty() { fail Problem.missing_field }
+  if digits.parse_digits(10) is some(number) and 1 <= number <= versions { return Version(number) }
+  fail Problem.unknown_version(digits, versions)
+}
+
+fn read_answer(character: Char) -> Position? {
+  match character {
+    'A' | 'a' => 0
+    'B' | 'b' => 1
+    'C' | 'c' => 2
+    'D' | 'd' => 3
+    '-' => none
+    else => fail Problem.stray_character("{character}")
+  }
+}

@@ -1,0 +1,67 @@
+import ./samples { mixed }
+
+// Reads the papers for three questions in two versions.
+fn read_class(file: Str) -> List<Paper> { read_papers(file, Quiz { ..mixed(7, 3), versions: 2 }) }
+
+fn refusal(file: Str) -> Text {
+  _ = read_class(file) catch e { return "{e}" }
+  "accepted"
+}
+
+test "the last two commas separate the fields, and spaces, case and blank lines don't matter" {
+  file = "\u{feff} Row 2, seat 1 , 2 , d C\tb\r\n\r\n \t\nSiège 3\u{a0},1,A-\u{a0}a"
+  expect read_class(file) == [
+    Paper { name: "Row 2, seat 1", version: 2, answers: [3, 2, 1] },
+    Paper { name: "Siège 3", version: 1, answers: [0, none, 0] },
+  ]
+}
+
+test "no kind of line end runs two students together" {
+  end = each("\n", "\r\n", "\r", "\r\n\u{feff}")
+  expect read_class("Ann,1,ABC{end}Bo,2,DDD{end}").map(paper => paper.name) == ["Ann", "Bo"]
+  expect read_class("Ann,1,ABC{end}{end}Bo,2,DD") fails Refusal.bad_line(3, _)
+}
+
+test "a refusal says what's wrong with the first bad line, counting blank ones" {
+  lacks_field = "expected a name, a version and answers, as in Seat 4,1,AB-D"
+  (line, message) = each(
+    ("ABC", lacks_field),
+    ("Bo,ABC", lacks_field),
+    ("Bo, ,ABC", lacks_field),
+    (" ,1,ABC", "the name is empty"),
+    (" Siège 1 ,2,DDD", "the name \"Siège 1\" is repeated"),
+    ("Bo,3,ABC", "there's no version 3 with --versions 2"),
+    ("Bo,0,ABC", "there's no version 0 with --versions 2"),
+    ("Bo,v1,ABC", "there's no version v1 with --versions 2"),
+    ("Bo,1,ABE", "\"E\" isn't an answer. Use A to D, or - for a blank"),
+    ("Bo,1,AB–", "\"–\" isn't an answer. Use A to D, or - for a blank"),
+    ("Bo,1,", "the number of answers is 0, and should be 3"),
+    ("Bo,1,A B", "the number of answers is 2, and should be 3"),
+    ("Bo,1,ABC-", "the number of answers is 4, and should be 3"),
+  )
+
+  expect refusal("Siège 1,1,ABC\n\n{line}\nalso bad\n") == "line 3: {message}"
+}
+
+test "a name is repeated however its accents are encoded, but not if its case differs" {
+  expect read_class("Zo\u{e9},1,ABC\nZoe\u{301},1,ABC") fails Refusal.bad_line(2, :repeated_name(_))
+  expect read_class("Bo,1,ABC\nbo,1,ABC").size == 2
+}
+
+expect refusal(each("", "\u{feff}", "\r\n \n")) == "the file has no students"
+expect read_class("Bo,99999999999999999999,ABC") fails Refusal.bad_line(1, :unknown_version(_, _))
+
+type ThreeAnswers = [Position?; 3]
+
+test "a class that's written down is read back whole" (class: List<(Text, Bool, ThreeAnswers)>) {
+  var file = "", expected = List<Paper>()
+  for at, (words, is_second, answers) in class {
+    name = "Seat {words.replace("\n", ",").replace("\r", ",").replace("\u{feff}", ",")} {at}"
+    version: Version = if is_second { 2 } else { 1 }
+    letters = answers.map(answer => if answer is some(it) { questions.letter(it) } else { "-" })
+    file += "{name},{version},{letters.join("")}\n"
+    expected.push(Paper { name, version, answers: copy answers[..] })
+  }
+
+  expect if class.is_empty() { refusal(file) != "accepted" } else { read_class(file) == expected }
+}
