@@ -9,6 +9,7 @@ import ./names { polygon_name }
 import ./pages { Page, has_page_title, page_count }
 import ./questions { letter }
 import ./quizzes { Count, Item, Quiz }
+import ./reports { report }
 import ./versions { Version }
 
 // Nothing is ever overwritten, since `save_new` only takes a name that's free.
@@ -27,16 +28,20 @@ claim before io.remove(removed, _) {
 }
 
 // Makes a quiz on the cross-sections of solids. Saves it and its key in FOLDER, and prints its
-// answers.
+// answers. With --mark, it prints a report on a class's answers to that quiz, and saves nothing.
 data Options {
-  folder: cli.File,
+  folder: cli.File?,
   seed: Int?,            // repeat the quiz that has this number
   questions: Count = 8,  // how many questions to ask
   grade: Grade?,         // use only this grade, in place of going from easy to hard
   solids: List<Kind>,    // use only this solid
   // how many versions to make, up to 4, with the choices in different orders
   versions: Version = 1,
+  // mark this file, which has a line of name, version and answers for each student: Seat 4,2,AB-D
+  mark: cli.File?,
 }
+  where mark is none or folder is none, "--mark saves nothing, so leave out FOLDER",
+    mark is none or seed is not none, "--mark needs the quiz's --seed, which is in its footer"
 
 Options is cli.Cli {
   folder as "FOLDER",
@@ -44,7 +49,8 @@ Options is cli.Cli {
   questions as "-n --questions N",
   grade as "--grade",
   solids as "--solid",
-  versions as "--versions N"
+  versions as "--versions N",
+  mark as "--mark FILE"
 }
 
 fn Options.quiz(self) -> Quiz {
@@ -179,17 +185,26 @@ fn PageId.is_in(self, quiz: Quiz) -> Bool {
   has_version and @number <= page_count(quiz)
 }
 
+fn make(quiz: Quiz, folder: Path) -> u8 {
+  var lines = List<Text>(), exit_code: u8 = 0
+  save_quiz(quiz, folder, edit lines) catch e { exit_code = io.report(1, "slice: {e}") }
+  for line in lines { Console.print(line) }
+  exit_code
+}
+
+fn mark(quiz: Quiz, file: Path) -> u8 uses files.read, Console, Log {
+  lines = report(quiz, io.read_text(file)) catch e { return io.report(1, "slice: {e}") }
+  for line in lines { Console.print(line) }
+  0
+}
+
 fn main() -> u8 {
   // Printing to a closed pipe ends the program, so it has to wait until the folder is finished.
   claim before io.save_new(_, _, _) { Console.print never called }
   claim before io.remove(_, _) { Console.print never called }
 
   options = cli.read<Options>("slice") catch e { return cli.report(e) }
-  var lines = List<Text>(), exit_code: u8 = 0
-  save_quiz(options.quiz(), options.folder.path(), edit lines) catch e {
-    exit_code = io.report(1, "slice: {e}")
-  }
-
-  for line in lines { Console.print(line) }
-  exit_code
+  if options.mark is some(file) { return mark(options.quiz(), file.path()) }
+  if options.folder is some(folder) { return make(options.quiz(), folder.path()) }
+  cli.report(cli.invalid("slice", "too few arguments for FOLDER: expected 1"))
 }

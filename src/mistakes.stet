@@ -3,15 +3,16 @@ import ./cuts { Cut }
 import ./flat { Point }
 import ./views { View }
 
-// The key prints the explanation under the choice, where there's room for two short lines.
-pub table Mistake  | explanation: Str {
-  foreshortened    | "the cut as pictured,\nforeshortened"
-  silhouette       | "the solid's silhouette,\nas pictured"
-  front_silhouette | "the solid's silhouette,\nfrom the front"
-  face             | "one of the solid's\nown faces"
-  evened_out       | "all sides and angles\ntaken to be equal"
-  missed_face      | "a side too few:\na face was missed"
-  extra_face       | "a side too many:\nan extra face counted"
+// The key prints the explanation under the choice, where there's room for two short lines. A
+// report uses the title, and breaks ties in the order of these rows.
+pub table Mistake  | title: Str         | explanation: Str {
+  foreshortened    | "foreshortened"    | "the cut as pictured,\nforeshortened"
+  silhouette       | "silhouette"       | "the solid's silhouette,\nas pictured"
+  front_silhouette | "front silhouette" | "the solid's silhouette,\nfrom the front"
+  face             | "own face"         | "one of the solid's\nown faces"
+  evened_out       | "evened out"       | "all sides and angles\ntaken to be equal"
+  missed_face      | "missed face"      | "a side too few:\na face was missed"
+  extra_face       | "extra face"       | "a side too many:\nan extra face counted"
 }
 
 // Returns the counterclockwise polygons that a student who makes this mistake might expect. They

@@ -128,7 +128,7 @@ fn bottom_line(left: Str, right: Str) -> Html {
 
 // Says all that's needed to make the quiz again, and which version this is if one is given. Solids
 // are spelled as --solid takes them.
-fn description(quiz: Quiz, version: Version?) -> Text {
+pub fn description(quiz: Quiz, version: Version?) -> Text {
   which = if version is some(number) { " · version {number} of {quiz.versions}" } else { "" }
   grades = quiz.grade?.name else "mixed grades"
   words = "Quiz {quiz.seed}{which} · {quiz.count.with_noun("question", "questions")} · {grades}"
