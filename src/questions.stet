@@ -52,6 +52,10 @@ pub fn Question.ask(cut: Cut, view: View, edit rng: Rng) -> Question? {
 
 // Returns the question with its choices moved to the right, where D wraps to A.
 pub fn Question.rotated(self, places: Position) -> Question {
+  claim identical(result.cut, @cut) and identical(result.view, @view)
+  claim every at, choice in @choices { result.choices[(at + places) % 4] == choice }
+  claim result.answer == (@answer + places) % 4
+
   choices = List.filled_by(choice_count, at => @choices[(at - places).floor_mod(choice_count)])
   Question { ..self, choices, answer: (@answer + places) % choice_count }
 }

@@ -4,7 +4,7 @@ import ./catalog { Kind }
 import ./cuts { Cut }
 import ./grades { Grade, is_plainly_graded }
 import ./planes { Plane, Tilt }
-import ./questions { Question }
+import ./questions { Question, letter }
 import ./versions { Version, places_moved }
 import ./views { View, is_clear }
 
@@ -43,7 +43,24 @@ pub fn Item.grade(self) -> Grade {
 
 // Returns the question as a version asks it. `self` has to be in version 1's order, as it's made.
 pub fn Item.in_version(self, version: Version) -> Item {
+  // Only the order of the choices changes.
+  claim result.number == @number and result.kind == @kind
+  claim identical(result.question.cut, @question.cut)
+  claim identical(result.question.view, @question.view)
+  claim every at, choice in @question.choices {
+    result.question.choices[(at + places_moved(version, @number)) % 4] == choice
+  }
+
   Item { ..self, question: @question.rotated(places_moved(version, @number)) }
+}
+
+// Copying the right letter from a neighbor who has another version is always wrong.
+pub proof fn versions_never_share_an_answer(item: Item, mine: Version, theirs: Version) {
+  require mine != theirs
+
+  claim if item.in_version(mine) returns a and item.in_version(theirs) returns b {
+    letter(a.question.answer) != letter(b.question.answer)
+  }
 }
 
 // Each question has its own stream of random numbers, so it can be made without the others.

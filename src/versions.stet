@@ -7,6 +7,7 @@ pub type Version = Int where 1 <= it <= 4, "must be from 1 to 4"
 // from 1.
 pub fn places_moved(version: Version, number: Int) -> Int {
   require number >= 1
+  claim result == if version == 1 { 0 } else { (number + version) % 3 + 1 }
 
   turns = match version {
     1 => [0, 0, 0]
