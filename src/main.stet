@@ -193,6 +193,9 @@ fn make(quiz: Quiz, folder: Path) -> u8 {
 }
 
 fn mark(quiz: Quiz, file: Path) -> u8 uses files.read, Console, Log {
+  // A file that's refused gets no part of a report.
+  claim if result != 0 { Console.print never called }
+
   lines = report(quiz, io.read_text(file)) catch e { return io.report(1, "slice: {e}") }
   for line in lines { Console.print(line) }
   0

@@ -42,8 +42,27 @@ Problem is Shown {
 
 // Returns every student's paper, in the file's order, or refuses the whole file.
 pub fn read_papers(file: Str, quiz: Quiz) -> List<Paper> {
+  // No line is dropped, and no student appears twice.
+  claim if succeeds {
+    0 < result.size == lines_of(file).count(line => not line.is_blank())
+  }
+
+  claim if succeeds {
+    every i in 0..result.size {
+      every j in 0..i { result[i].name != result[j].name }
+    }
+  }
+
+  claim if succeeds {
+    every paper in result {
+      paper.answers.size == quiz.count and paper.version <= quiz.versions
+    }
+  }
+
   var papers = List<Paper>(), names = Set<Text>()
   for at, line in lines_of(file) {
+    invariant every paper in papers { names.has(unicode.nfc(paper.name)) }
+
     if line.is_blank() { continue }
     paper = read_paper(line, quiz) catch problem { fail Refusal.bad_line(at + 1, problem) }
     if not names.add(unicode.nfc(paper.name)) {
@@ -65,6 +84,10 @@ fn lines_of(file: Str) -> List<Text> {
 }
 
 fn read_paper(line: Str, quiz: Quiz) -> Paper {
+  claim if succeeds {
+    result.answers.size == quiz.count and result.version <= quiz.versions
+  }
+
   (rest, some(letters)) = line.cut_last(',') else fail Problem.missing_field
   (name, some(digits)) = rest.cut_last(',') else fail Problem.missing_field
   if name.is_blank() { fail Problem.empty_name }
