@@ -71,38 +71,34 @@ pub fn MarkedQuestion.count(self, wanted: Mark) -> Size { @marks.count(mark => m
 pub fn MarkedQuestion.misses(self) -> List<(Mark, Size)> {
   // Every student is counted once, under the mark that they got.
   claim @count(:right) + result.sum(miss => miss.1) == @marks.size
-  claim every miss in result {
-    miss.0 != :right and miss.1 == @marks.count(mark => mark == miss.0)
-  }
+  claim every miss in result { miss.0 != :right and miss.1 == times(@marks, miss.0) }
 
   commonest = Mistake.all.sorted_by(mistake => -@count(:wrong(mistake)))
   wrong = commonest.map(mistake => (Mark.wrong(mistake), @count(:wrong(mistake))))
-  proof every_mark_is_counted(@marks)
-  proof permutation_sum(
-    commonest,
-    Mistake.all,
-    mistake => @marks.count(mark => mark == :wrong(mistake)),
-  )
-  prove is_permutation(commonest, Mistake.all)
-  prove every at, mistake in commonest {
-    wrong[at].1 == @marks.count(mark => mark == :wrong(mistake))
-  }
 
-  prove wrong.sum(miss => miss.1)
-    == commonest.sum(mistake => @marks.count(mark => mark == :wrong(mistake)))
+  // Sorting the counts doesn't change their sum.
+  proof every_mark_is_counted(@marks)
+  proof permutation_sum(commonest, Mistake.all, it => times(@marks, :wrong(it)))
+  prove is_permutation(commonest, Mistake.all)
+  prove every at, mistake in commonest { wrong[at].1 == times(@marks, :wrong(mistake)) }
+  prove wrong.sum(miss => miss.1) == commonest.sum(it => times(@marks, :wrong(it)))
   prove @count(:right) + wrong.sum(miss => miss.1) + @count(:blank) == @marks.size
+
   counts = wrong + [(Mark.blank, @count(:blank))]
+
+  // Nor does dropping the zeros.
   prove @count(:right) + counts.sum(miss => miss.1) == @marks.size
   proof filter_sum(counts, miss => miss.1 > 0, miss => miss.1)
   proof sum_same(counts, miss => if miss.1 > 0 { miss.1 } else { 0 }, miss => miss.1)
+
   counts.filter(miss => miss.1 > 0)
 }
 
+spec fn times(marks: [Mark], wanted: Mark) -> Int { marks.count(mark => mark == wanted) }
+
 proof fn every_mark_is_counted(marks: [Mark]) {
-  claim marks.count(mark => mark == :right)
-      + Mistake.all.sum(mistake => marks.count(mark => mark == :wrong(mistake)))
-      + marks.count(mark => mark == :blank)
-    == marks.size
+  spec wrong = Mistake.all.sum(it => times(marks, :wrong(it)))
+  claim times(marks, :right) + wrong + times(marks, :blank) == marks.size
 
   if marks.size > 0 { every_mark_is_counted(marks[..marks.size - 1]) }
 }
