@@ -1,10 +1,10 @@
 # Notes
 
 ## Open questions
-- In a file to mark, can a line leave out its version? We say no, and read "1 if there's only one"
-  as "write 1 if the quiz has one version". `Seat 4,AB-D` lacks a field, since guessing version 1
-  could mark a paper against the wrong key.
-- Are `Seat 2` and `seat 2` a repeated name? We say no. They're marked as two students.
+- Is a tab or a line break at either end of a title a space to drop? We say no. The ticket calls them
+  control characters, so the title is refused. No-break and other wide or narrow spaces are dropped.
+- Should the footer give the title, for rule 10? We say no, since a title is no part of the quiz. To
+  get the same heading again, copy it from the top of the page.
 
 ## Rules that must always hold
 1. Exactly one choice has the shape of the true cut, however it's turned or flipped, and the key
@@ -24,6 +24,8 @@
     mistake. Circling the same shapes on any version gives the same report.
 13. Each student's answer to a question is counted exactly once, or the whole file is refused.
 14. Marking changes no file.
+15. Every page shows my whole title as I typed it, and no title can spoil a page.
+16. A title changes no question, choice, answer or mark.
 
 ## Other rules
 - Size isn't part of shape. Every choice is drawn equally wide, so a larger or smaller copy of the
@@ -43,9 +45,16 @@
 - Version 2 moves the choices of questions 1, 2 and 3 one, two and three places right, with D wrapping
   to A, and so on in threes. Version 3 goes two, three, one, and version 4 three, one, two.
 - A quiz with one version has no version in its names, its headings or its footers.
+- A title is also refused if it has a line or paragraph separator, a control that overrides, embeds or
+  isolates a direction of writing, U+FFFE or U+FFFF, which no SVG file can hold, or bytes that aren't
+  UTF-8. Joiners and the left-to-right and right-to-left marks are kept. It may begin with a dash.
+- Spaces inside a title are all kept, though a browser's tab shows a run of them as one.
+- A wide title is set smaller, down to the footer's size, and then narrower. One that piles more than
+  three accents on a letter is set as small as it takes to stay above the instructions.
 - A file is removed as an old page only if it has both a page's exact name, such as `key-9.svg` or
-  `key-v4-9.svg` (v1 to v4), and a page's `<title>`, even if it's been edited by hand. Other drawings,
-  links, folders and copies such as `key-9.svg.bak` stay.
+  `key-v4-9.svg` (v1 to v4), and a page's signature, even if it's been edited by hand. The signature is
+  the usual `<title>`, or on a page with my own title, a comment that doesn't show. Other drawings,
+  even with that same title, and links, folders and copies such as `key-9.svg.bak` stay.
 - Anything else is in the way if the new quiz or its key needs its name, even an empty or unreadable
   file or a broken link. On a disk that ignores case, that includes `Quiz-1.svg`. What a stopped save
   left behind is never in the way.
@@ -63,9 +72,10 @@
 - `--mark` without a seed, or with a folder, exits with 2.
 - In a file to mark, blank lines, byte order marks, spaces around a field and spaces among the answers
   are ignored. Tabs and no-break spaces are spaces. A line ends with LF, CR LF or CR alone.
+- A line to mark always gives its version, even if the quiz has only one.
 - A line is bad if it lacks a field, or has an empty or repeated name, a version that the quiz lacks,
   another character among its answers, or too many or too few. A name is repeated even if its
-  accents are encoded another way.
+  accents are encoded another way, but `Seat 2` and `seat 2` are two students.
 - A bad line exits with 1 and prints no report. The message says what's wrong with the first one, as
   "line 3", counting every line. A file that's unreadable, isn't UTF-8 or has no students exits with 1.
 - A report lists a question's mistakes by count, largest first, with blanks last. It lists the quiz's
