@@ -6,7 +6,7 @@ import system { FileKind }
 import ./catalog { Kind }
 import ./grades { Grade }
 import ./names { polygon_name }
-import ./pages { Page, has_page_title, page_count }
+import ./pages { Page, has_signature, page_count }
 import ./questions { letter }
 import ./quizzes { Count, Item, Quiz }
 import ./reports { report }
@@ -22,9 +22,11 @@ claim never uses files except [
   io.remove,
 ]
 
-// A file is only removed if it's just been read, and has a page's title.
+// A file is only removed if it's just been read, and has a page's signature.
 claim before io.remove(removed, _) {
-  last io.read(removed, _) returned contents and contents.contains("<title>What the Slice Shows")
+  last io.read(removed, _) returned contents
+    and (contents.contains("<title>What the Slice Shows")
+      or contents.contains("<!-- A page made by slice, the maker of cross-section quizzes -->"))
 }
 
 // Makes a quiz on the cross-sections of solids. Saves it and its key in FOLDER, and prints its
@@ -140,7 +142,7 @@ fn remove_old_pages(folder: Path) {
 
 // The path has to have a page's name.
 fn is_old_page(path: Path, kind: FileKind) -> Bool {
-  kind == :file and has_page_title(io.read(path))
+  kind == :file and has_signature(io.read(path))
 }
 
 // What the names of a page's two files say. A quiz with only one version has none in its names.

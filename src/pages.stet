@@ -5,20 +5,29 @@ import ./catalog { Kind }
 import ./figures
 import ./flat { Point }
 import ./grades { Grade }
+import ./lettering { Lettering }
 import ./names { polygon_name }
 import ./outlines { Outline }
 import ./planes { Tilt }
 import ./questions { Position, letter }
 import ./quizzes { Item, Quiz }
 import ./svg { Canvas }
+import ./titles { Title }
 import ./versions { Version }
 
 const style: Html = embed "style.html"
 const product = "What the Slice Shows"
 
+// A page with a teacher's title can't be known by its title, so it has this line too.
+const signature: Html = "<!-- A page made by slice, the maker of cross-section quizzes -->\n"
+
 const rows_per_page = 4
 const header_height = 76
 const row_height = 228
+
+// A title starts at x = 8, and stops short of the version's label or the line for a name.
+const room_before_version = 372
+const room_before_name = 484
 
 // A row has its picture on the left, and its words and choices in a column on the right.
 const picture_middle: Point = vec2(136.0, 114.0)
@@ -55,26 +64,35 @@ pub fn Page.new(quiz: Quiz, number: Int) -> Page uses nothing {
   Page { quiz, number, items }
 }
 
-pub fn Page.quiz_svg(self, version: Version) -> Text uses nothing {
+pub fn Page.quiz_svg(self, version: Version, title: Title? = none) -> Text uses nothing {
   header: Html = """
     <text x='752' y='34' text-anchor='end'>Name ____________________________</text>
     <text x='8' y='60'>A flat sheet passes through each solid. Circle the true shape of the cut. It may be turned, flipped or resized.</text>
     """
-  @document(version, product, header, @items.map(item => quiz_row(item.in_version(version))))
+  @document(version, title, "", header, @items.map(item => quiz_row(item.in_version(version))))
 }
 
-pub fn Page.key_svg(self, version: Version) -> Text uses nothing {
+pub fn Page.key_svg(self, version: Version, title: Title? = none) -> Text uses nothing {
   header: Html = """
     <text x='8' y='60'>Each solid is pulled apart at its cut. Under each wrong choice is the mistake that leads to it.</text>
     """
   rows = @items.map(item => key_row(item.in_version(version)))
-  @document(version, "{product}: Key", header, rows)
+  @document(version, title, ": Key", header, rows)
 }
 
 // Tells a page of any quiz or key from someone else's file.
-pub fn has_page_title(contents: [u8]) -> Bool { contents.contains("<title>{product}") }
+pub fn has_signature(contents: [u8]) -> Bool {
+  contents.contains("<title>{product}") or contents.contains(signature.text().trim())
+}
 
-fn Page.document(self, version: Version, title: Str, header: Html, rows: [Html]) -> Text {
+fn Page.document(
+  self,
+  version: Version,
+  title: Title?,
+  suffix: Str,
+  header: Html,
+  rows: [Html],
+) -> Text {
   require version <= @quiz.versions
 
   var placed = List<Html>()
@@ -86,17 +104,30 @@ fn Page.document(self, version: Version, title: Str, header: Html, rows: [Html])
       """)
   }
 
+  words = "{title?.words else product}{suffix}"
+  top_line: Html = if title is none {
+    "<text class='title' x='8' y='34'>{words}</text>"
+  } else {
+    "{signature}{@fitted_title(words)}"
+  }
+
   document: Html = """
     <svg xmlns='http://www.w3.org/2000/svg' width='190mm' height='254mm' viewBox='0 0 760 1016'>
-    <title>{title}</title>
+    <title>{words}</title>
     {style}<rect width='760' height='1016' fill='white'/>
-    <text class='title' x='8' y='34'>{title}</text>
+    {top_line}
     {@version_label(version)}{header}
     {placed}
     {@footer(version)}
     </svg>
     """
   document.into_text() + "\n"
+}
+
+fn Page.fitted_title(self, words: Str) -> Html {
+  room = if @quiz.versions > 1 { room_before_version } else { room_before_name }
+  fit = Lettering.fitting(words, room)
+  "<text class='title' x='8' y='34' style='font-size: {fit.size}px' textLength='{fit.width}' lengthAdjust='spacingAndGlyphs' xml:space='preserve'>{words}</text>"
 }
 
 // This goes between the title and the student's name.

@@ -169,3 +169,40 @@ test "a footer's two lines are clear of each other, the last row and the page's 
   expect baselines(key_row(page.items[3])).all(baseline => baseline + descent < room)
   expect picture_middle.y + picture_room.y / 2.0 < F64(room)
 }
+
+test "a title heads each version's quiz and key, and is the page's own title" {
+  (page, version) = (Page(Quiz { ..mixed(7, 5), versions: 2 }, each(1, 2)), each(1, 2))
+  for (drawn, words) in [
+    (page.quiz_svg(version, Title("Period 3")), "Period 3"),
+    (page.key_svg(version, Title("Period 3")), "Period 3: Key"),
+  ] {
+    expect words_in(drawn)[0] == words and drawn.contains("<title>{words}</title>")
+    expect not drawn.contains(product)
+  }
+}
+
+fn without_title(drawn: Str) -> List<Str> {
+  starts = ["<title>", "<!--", "<text class='title'"]
+  drawn.lines().filter(line => not starts.any(start => line.starts_with(start)))
+}
+
+test "with any title, a page is known for a page, and nothing else on it changes" (
+  typed: Text,
+  versions: Version,
+) {
+  title = Title(typed) catch _ { return }
+  page = Page(Quiz { ..mixed(7, 1), versions }, 1)
+  for (drawn, plain) in [
+    (page.quiz_svg(versions, title), page.quiz_svg(versions)),
+    (page.key_svg(versions, title), page.key_svg(versions)),
+  ] {
+    expect has_signature(drawn) and without_title(drawn) == without_title(plain)
+    expect drawn.count("<") == plain.count("<") + 1  // That's the signature.
+  }
+}
+
+test "a title can't add markup" {
+  drawn = Page(mixed(7, 1), 1).quiz_svg(1, Title("</title><g>&amp;]]>"))
+  escaped = "&lt;/title&gt;&lt;g&gt;&amp;amp;]]&gt;"
+  expect words_in(drawn)[0] == escaped and drawn.contains("<title>{escaped}</title>")
+}
