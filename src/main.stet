@@ -10,6 +10,7 @@ import ./pages { Page, has_signature, page_count }
 import ./questions { letter }
 import ./quizzes { Count, Item, Quiz }
 import ./reports { report }
+import ./titles { Title }
 import ./versions { Version }
 
 // Nothing is ever overwritten, since `save_new` only takes a name that's free.
@@ -39,6 +40,8 @@ data Options {
   solids: List<Kind>,    // use only this solid
   // how many versions to make, up to 4, with the choices in different orders
   versions: Version = 1,
+  // head the pages, the answers or the report with this title, of up to 40 characters
+  title: cli.AnyText?,
   // mark this file, which has a line of name, version and answers for each student: Seat 4,2,AB-D
   mark: cli.File?,
 }
@@ -52,6 +55,7 @@ Options is cli.Cli {
   grade as "--grade",
   solids as "--solid",
   versions as "--versions N",
+  title as "--title TEXT",
   mark as "--mark FILE"
 }
 
@@ -84,7 +88,7 @@ InTheWay is Shown {
 
 // Adds each page's answers to `lines` once it's saved in every version. Only one page is in memory
 // at a time.
-fn save_quiz(quiz: Quiz, folder: Path, edit lines: List<Text>) {
+fn save_quiz(quiz: Quiz, title: Title?, folder: Path, edit lines: List<Text>) {
   // A run that's refused changes nothing, and has nothing to print.
   claim if fails InTheWay(_) {
     io.remove never called and io.save_new never called and lines == old lines
@@ -95,13 +99,14 @@ fn save_quiz(quiz: Quiz, folder: Path, edit lines: List<Text>) {
   check_nothing_in_the_way(folder, quiz)
   remove_old_pages(folder)
 
+  if title is some(own) { lines.push(own.words) }
   lines.push("Quiz {quiz.seed}")
   for number in 1..=page_count(quiz) {
     page = Page(quiz, number)
     for version in 1..=quiz.versions {
       id = PageId { version: quiz.label(version), number }
-      io.save_new("{folder}/{id.quiz_name()}", page.quiz_svg(version))
-      io.save_new("{folder}/{id.key_name()}", page.key_svg(version))
+      io.save_new("{folder}/{id.quiz_name()}", page.quiz_svg(version, title))
+      io.save_new("{folder}/{id.key_name()}", page.key_svg(version, title))
     }
 
     for item in page.items { lines.push(answer_line(item, quiz.versions)) }
@@ -187,18 +192,19 @@ fn PageId.is_in(self, quiz: Quiz) -> Bool {
   has_version and @number <= page_count(quiz)
 }
 
-fn make(quiz: Quiz, folder: Path) -> u8 {
+fn make(quiz: Quiz, title: Title?, folder: Path) -> u8 {
   var lines = List<Text>(), exit_code: u8 = 0
-  save_quiz(quiz, folder, edit lines) catch e { exit_code = io.report(1, "slice: {e}") }
+  save_quiz(quiz, title, folder, edit lines) catch e { exit_code = io.report(1, "slice: {e}") }
   for line in lines { Console.print(line) }
   exit_code
 }
 
-fn mark(quiz: Quiz, file: Path) -> u8 uses files.read, Console, Log {
+fn mark(quiz: Quiz, title: Title?, file: Path) -> u8 uses files.read, Console, Log {
   // A file that's refused gets no part of a report.
   claim if result != 0 { Console.print never called }
 
   lines = report(quiz, io.read_text(file)) catch e { return io.report(1, "slice: {e}") }
+  if title is some(own) { Console.print(own.words) }
   for line in lines { Console.print(line) }
   0
 }
@@ -209,7 +215,11 @@ fn main() -> u8 {
   claim before io.remove(_, _) { Console.print never called }
 
   options = cli.read<Options>("slice") catch e { return cli.report(e) }
-  if options.mark is some(file) { return mark(options.quiz(), file.path()) }
-  if options.folder is some(folder) { return make(options.quiz(), folder.path()) }
+  title = options.title.map(typed => Title(typed.text())) catch problem {
+    return cli.report(cli.invalid("slice", "--title {problem.message}"))
+  }
+
+  if options.mark is some(file) { return mark(options.quiz(), title, file.path()) }
+  if options.folder is some(folder) { return make(options.quiz(), title, folder.path()) }
   cli.report(cli.invalid("slice", "too few arguments for FOLDER: expected 1"))
 }

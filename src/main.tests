@@ -1,6 +1,7 @@
 // These tests run the real main on a simulated machine.
 import file_details
 import io
+import shlex
 import sim
 import server/scenarios {
   CommandResult, check_concurrent, main_host, read_file, read_file_bytes, remove_file, run_command,
@@ -764,4 +765,137 @@ test "marking needs a seed and no folder, and making a quiz still needs a folder
     stderr = "slice: too few arguments for FOLDER: expected 1 (see --help)\n"
     expect run_command("-s 7") == CommandResult { exit_code: 2, stderr }
   })
+}
+
+fn title_option(title: Str) -> Text { shlex.join(["--title", title]) }
+
+// `shown` is the title as an SVG file spells it.
+fn expect_titled(options: Str, answers: Str, files: Int, shown: Str) {
+  expect run_command("week1 {options}") == CommandResult { stdout: "{answers}\n" }
+  expect pages_in("week1").size == files
+  for (name, page) in pages_in("week1") {
+    words = if name.starts_with("key") { "{shown}: Key" } else { "{shown}" }
+    expect words_in(page)[0] == words and page.contains("<title>{words}</title>")
+  }
+}
+
+test "a title heads the answers and every page, and each titled quiz replaces the last"
+    with scenarios {
+  with_tool(() => {
+    period = """
+      Period 3
+      Quiz 7
+      1. A  trapezoid (pentagonal pyramid, easy)
+      2. B  trapezoid (square pyramid, easy)
+      3. A  trapezoid (square frustum, medium)
+      4. C  trapezoid (rectangular prism, hard)
+      """
+    expect_titled("-s 7 -n 4 --title 'Period 3'", period, 2, "Period 3")
+
+    prisms = """
+      Prisms & pyramids: "tilt" < 90°
+      Quiz 7
+      1. A B  trapezoid (pentagonal pyramid, easy)
+      2. B D  trapezoid (square pyramid, easy)
+      3. A D  trapezoid (square frustum, medium)
+      4. D A  rectangle (rectangular prism, medium)
+      5. C A  hexagon (cube, hard)
+      """
+    expect_titled(
+      `-s 7 -n 5 --versions 2 --title '  Prisms & pyramids: "tilt" < 90°  '`,
+      prisms,
+      8,
+      "Prisms &amp; pyramids: &quot;tilt&quot; &lt; 90°",
+    )
+
+    longest = "Géométrie 3e : sections planes du cube 1"
+    cubes = """
+      {longest}
+      Quiz 12
+      1. D  pentagon (cube, hard)
+      2. D  rectangle (cube, hard)
+      3. B  trapezoid (cube, hard)
+      """
+    expect_titled("-s 12 -n 3 --grade hard --solid cube --title ' {longest} '", cubes, 2, longest)
+  })
+}
+
+test "a wrong title is refused with its reason, and changes nothing" with scenarios {
+  with_tool(() => {
+    expect run_command("week1 -s 1 -n 1").exit_code == 0
+    before = snapshot()
+    for (title, reason) in [
+      ("Géométrie 3e : sections planes du cube 10", "has more than 40 characters"),
+      ("   ", "is blank"),
+      ("", "is blank"),
+      ("Period 3\nUnit 4", "has a control character, such as a tab or a line break"),
+    ] {
+      refused = CommandResult { exit_code: 2, stderr: "slice: --title {reason} (see --help)\n" }
+      for target in ["week1", "week1/new", "--mark gone.csv"] {
+        expect run_command("{target} -s 7 {title_option(title)}") == refused
+      }
+    }
+
+    expect snapshot() == before
+  })
+}
+
+test "a title changes no answer, file name or mark, even if it looks like an option"
+    with scenarios {
+  with_tool(() => {
+    (title, options) = (each("-- Period 3 --", "--seed=8", "../Quiz 8"), "-s 7 -n 1 --versions 2")
+    titled = "{options} {title_option(title)}"
+    expect run_command("own {titled}").stdout == "{title}\n{run_command("plain {options}").stdout}"
+    expect names_in("own") == names_in("plain")
+    expect mark_class(titled, "Ann,2,A").stdout
+      == "{title}\n{mark_class(options, "Ann,2,A").stdout}"
+  })
+}
+
+test "a report begins with the title, and a refused file prints none" with scenarios {
+  with_tool(() => {
+    expected = """
+      Period 3
+      Quiz 7 · 3 questions · mixed grades
+      Students
+      Seat 2: 3 of 3
+      seat 2: 1 of 3 (Q1 foreshortened, Q2 blank)
+      Questions
+      Q1: 1 of 2 (foreshortened 1)
+      Q2: 1 of 2 (blank 1)
+      Q3: 2 of 2
+      Mistakes
+      foreshortened: 1 of 5
+      """
+    options = "-s 7 -n 3 --versions 2 --title 'Period 3'"
+    expect mark_class(options, "Seat 2,1,ABC\nseat 2,2,A-B\n")
+      == CommandResult { stdout: expected + "\n" }
+
+    expect mark_class(options, "\n")
+      == CommandResult { exit_code: 1, stderr: "slice: the file has no students\n" }
+  })
+}
+
+test "a quiz leaves no page of the one before, whatever titles they have" with scenarios {
+  with_tool(() => {
+    (before, after) = (each("", "--title A"), each("", "--title A", "--title B"))
+    expect run_command("week1 -s 1 -n 5 {before}").exit_code == 0
+    expect run_command("week1 -s 2 -n 1 {after}").exit_code == 0
+    expect run_command("fresh -s 2 -n 1 {after}").exit_code == 0
+    expect pages_in("week1") == pages_in("fresh")
+  })
+}
+
+test "a drawing isn't taken for a page because it has the quiz's title" with scenarios {
+  with_tool(() => {
+    options = "-s 7 --title 'Nets of a cube'"
+    write_file("week1/quiz-2.svg", drawing)
+    expect run_command("week1 {options} -n 1").exit_code == 0
+    expect read_file("week1/quiz-2.svg") == drawing
+    expect_refused("{options} -n 5", "quiz-2.svg")
+  })
+}
+
+test "two runs at once leave one whole quiz, even if they have different titles" with scenarios {
+  with_tool(() => check_concurrent("out -s 1 -n 1 --title A", "out -s 2 -n 1 --title B"))
 }
