@@ -50,7 +50,7 @@
   UTF-8. Joiners and the left-to-right and right-to-left marks are kept. It may begin with a dash.
 - Spaces inside a title are all kept, though a browser's tab shows a run of them as one.
 - A wide title is set smaller, down to the footer's size, and then narrower. One that piles more than
-  three accents on a letter is set as small as it takes to stay above the instructions.
+  two accents on a letter is set as small as it takes to stay above the instructions.
 - A file is removed as an old page only if it has both a page's exact name, such as `key-9.svg` or
   `key-v4-9.svg` (v1 to v4), and a page's signature, even if it's been edited by hand. The signature is
   the usual `<title>`, or on a page with my own title, a comment that doesn't show. Other drawings,

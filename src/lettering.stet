@@ -9,19 +9,25 @@ const smallest_size = 11
 pub data Lettering { size: Int, width: Int }
 
 pub fn Lettering.fitting(words: Str, room: Int) -> Lettering {
+  require room >= 1
+
   var thousandths = 0, accents = 0
   for grapheme in unicode.graphemes(unicode.nfd(words)) {
     thousandths += grapheme_width(grapheme)
     accents = max(accents, grapheme.char_list().count(character => is_accent(character)))
   }
 
-  // A browser ignores a width of 0.
-  natural = max(thousandths, 1)
-  size_across = (1000 * room / natural).clamp(smallest_size, full_size)
+  size_across = if full_size * thousandths <= 1000 * room {
+    full_size
+  } else {
+    max(1000 * room / thousandths, smallest_size)
+  }
 
-  // Accents pile up above or below their letter, and three have room at full size.
-  size = if accents <= 3 { size_across } else { min(size_across, 3 * full_size / accents) }
-  Lettering { size, width: min((size * natural).ceil_div(1000), room) }
+  // Accents pile up above or below their letter, and two have room at full size.
+  size = if accents <= 2 { size_across } else { min(size_across, 2 * full_size / accents) }
+
+  // A browser would ignore a width of 0.
+  Lettering { size, width: ((size * thousandths + 500) / 1000).clamp(1, room) }
 }
 
 fn is_accent(character: Char) -> Bool { unicode.category(character) == :nonspacing_mark }
