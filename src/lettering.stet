@@ -11,6 +11,9 @@ pub data Lettering { size: Int, width: Int }
 pub fn Lettering.fitting(words: Str, room: Int) -> Lettering {
   require room >= 1
 
+  // Whatever the words are, they neither overrun the room nor vanish.
+  claim 1 <= result.width <= room and 1 <= result.size <= 26
+
   var thousandths = 0, accents = 0
   for grapheme in unicode.graphemes(unicode.nfd(words)) {
     thousandths += grapheme_width(grapheme)
@@ -24,7 +27,8 @@ pub fn Lettering.fitting(words: Str, room: Int) -> Lettering {
   }
 
   // Accents pile up above or below their letter, and two have room at full size.
-  size = if accents <= 2 { size_across } else { min(size_across, 2 * full_size / accents) }
+  size_upright = if accents <= 2 { full_size } else { max(2 * full_size / accents, 1) }
+  size = min(size_across, size_upright)
 
   // A browser would ignore a width of 0.
   Lettering { size, width: ((size * thousandths + 500) / 1000).clamp(1, room) }

@@ -15,4 +15,5 @@ test "accents take no room across, however they're typed" {
 test "only a tall pile of accents makes a line smaller" {
   expect Lettering.fitting("Tiết học", 372).size == 26
   expect Lettering.fitting("a" + "\u{323}".repeat(39), 372).size == 1
+  expect Lettering.fitting("a" + "\u{344}".repeat(39), 372).size == 1  // Each is two accents.
 }

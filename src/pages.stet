@@ -18,7 +18,8 @@ import ./versions { Version }
 const style: Html = embed "style.html"
 const product = "What the Slice Shows"
 
-// A page with a teacher's title can't be known by its title, so it has this line too.
+// A page with a teacher's title can't be known by its title, so it has this line too. Saved
+// pages keep it, so `has_signature` has to go on knowing these exact words.
 const signature: Html = "<!-- A page made by slice, the maker of cross-section quizzes -->\n"
 
 const rows_per_page = 4
@@ -82,7 +83,8 @@ pub fn Page.key_svg(self, version: Version, title: Title? = none) -> Text uses n
 
 // Tells a page of any quiz or key from someone else's file.
 pub fn has_signature(contents: [u8]) -> Bool {
-  contents.contains("<title>{product}") or contents.contains(signature.text().trim())
+  contents.contains("<title>{product}")
+    or contents.contains("<!-- A page made by slice, the maker of cross-section quizzes -->")
 }
 
 fn Page.document(

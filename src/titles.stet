@@ -5,6 +5,11 @@ import unicode
 const max_characters = 40
 
 pub type Title { pub readonly words: Text }
+  claim 1 <= @words.char_count() <= 40
+  // Nothing in it can break a printed line, command a terminal or make an SVG file unreadable.
+  claim every character in @words.char_list() {
+    character >= ' ' and character is not '\u{7f}'..='\u{9f}' | '\u{fffe}' | '\u{ffff}'
+  }
 
 pub table Problem | message: LogLine {
   blank           | "is blank"
