@@ -53,8 +53,8 @@
   two accents on a letter is set as small as it takes to stay above the instructions.
 - A file is removed as an old page only if it has both a page's exact name, such as `key-9.svg` or
   `key-v4-9.svg` (v1 to v4), and a page's signature, even if it's been edited by hand. The signature is
-  the usual `<title>`, or on a page with my own title, a comment that doesn't show. Other drawings,
-  even with that same title, and links, folders and copies such as `key-9.svg.bak` stay.
+  the usual `<title>`, or on a page with my own title, an `<svg>` with a comment that doesn't show.
+  Other drawings, even with that same title, and links, folders and copies such as `key-9.svg.bak` stay.
 - Anything else is in the way if the new quiz or its key needs its name, even an empty or unreadable
   file or a broken link. On a disk that ignores case, that includes `Quiz-1.svg`. What a stopped save
   left behind is never in the way.

@@ -27,7 +27,8 @@ claim never uses files except [
 claim before io.remove(removed, _) {
   last io.read(removed, _) returned contents
     and (contents.contains("<title>What the Slice Shows")
-      or contents.contains("<!-- A page made by slice, the maker of cross-section quizzes -->"))
+      or (contents.contains("<svg")
+        and contents.contains("<!-- A page made by slice, the maker of cross-section quizzes -->")))
 }
 
 // Makes a quiz on the cross-sections of solids. Saves it and its key in FOLDER, and prints its

@@ -896,6 +896,17 @@ test "a drawing isn't taken for a page because it has the quiz's title" with sce
   })
 }
 
+test "a file that isn't a drawing is left alone, even if it quotes a titled page's signature"
+    with scenarios {
+  with_tool(() => {
+    quote = "<!-- A page made by slice, the maker of cross-section quizzes -->"
+    write_file("week1/quiz-2.svg", quote)
+    expect run_command("week1 -s 2 -n 1").exit_code == 0
+    expect read_file("week1/quiz-2.svg") == quote
+    expect_refused("-s 2 -n 5", "quiz-2.svg")
+  })
+}
+
 test "two runs at once leave one whole quiz, even if they have different titles" with scenarios {
   with_tool(() => check_concurrent("out -s 1 -n 1 --title A", "out -s 2 -n 1 --title B"))
 }

@@ -84,7 +84,8 @@ pub fn Page.key_svg(self, version: Version, title: Title? = none) -> Text uses n
 // Tells a page of any quiz or key from someone else's file.
 pub fn has_signature(contents: [u8]) -> Bool {
   contents.contains("<title>{product}")
-    or contents.contains("<!-- A page made by slice, the maker of cross-section quizzes -->")
+    or (contents.contains("<svg")
+      and contents.contains("<!-- A page made by slice, the maker of cross-section quizzes -->"))
 }
 
 fn Page.document(
