@@ -910,3 +910,26 @@ test "a file that isn't a drawing is left alone, even if it quotes a titled page
 test "two runs at once leave one whole quiz, even if they have different titles" with scenarios {
   with_tool(() => check_concurrent("out -s 1 -n 1 --title A", "out -s 2 -n 1 --title B"))
 }
+
+test "a drawing isn't taken for a page because its title begins like a page's" with scenarios {
+  with_tool(() => {
+    cones = "<svg xmlns='http://www.w3.org/2000/svg'><title>What the Slice Shows Us About Cones</title><circle r='9'/></svg>\n"
+    for name in ["quiz-1.svg", "quiz-9.svg"] { write_file("week1/{name}", cones) }
+    expect_refused("-s 1 -n 4", "quiz-1.svg")
+  })
+}
+
+test "a poster with pages pasted inside it, or a text that quotes one, is left alone"
+    with scenarios {
+  with_tool(() => {
+    contents = each(
+      "<svg xmlns='http://www.w3.org/2000/svg'><title>Poster</title><svg><title>What the Slice Shows</title></svg><svg><title>Period 3</title><!-- A page made by slice, the maker of cross-section quizzes --></svg></svg>\n",
+      "A page begins with <svg><title>What the Slice Shows</title>, or has <!-- A page made by slice, the maker of cross-section quizzes -->\n",
+    )
+
+    write_file("week1/key-2.svg", contents)
+    expect run_command("week1 -s 7 -n 4").exit_code == 0
+    expect read_file("week1/key-2.svg") == contents
+    expect_refused("-s 7 -n 5", "key-2.svg")
+  })
+}
