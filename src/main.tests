@@ -933,3 +933,36 @@ test "a poster with pages pasted inside it, or a text that quotes one, is left a
     expect_refused("-s 7 -n 5", "key-2.svg")
   })
 }
+
+test "an old key is removed even if its title has gained an attribute" with scenarios {
+  with_tool(() => {
+    expect run_command("week1 -s 1 -n 8").exit_code == 0
+    key = read_file("week1/key-2.svg") else panic("it was saved")
+    write_file("week1/key-2.svg", key.replace("<title>", `<title id="t1">`))
+    expect run_command("week1 -s 2 -n 4").exit_code == 0
+    expect names_in("week1") == ["key-1.svg", "quiz-1.svg"]
+  })
+}
+
+test "a page is replaced even if it's cut short, or an editor has saved it another way"
+    with scenarios {
+  with_tool(() => {
+    write_file(
+      "week1/quiz-1.svg",
+      "<svg xmlns='http://www.w3.org/2000/svg'><title id='t1'>Period 3</title>\n<!-- A page made by slice, the maker of cross-section quizzes -->\n<text x='8",
+    )
+
+    write_file(
+      "week1/key-1.svg",
+      "<?xml version='1.0' encoding='utf-8'?>\n<ns0:svg xmlns:ns0='http://www.w3.org/2000/svg'><ns0:defs/>\n<ns0:title\n  id='t1'>What the Slice Shows: Key</ns0:title></ns0:svg>\n",
+    )
+
+    write_file(
+      "week1/quiz-2.svg",
+      "<svg xmlns='http://www.w3.org/2000/svg'><title id=\"t1\">What the Slice Shows</title><circle r='9'/></svg>\n",
+    )
+
+    expect run_command("week1 -s 7 -n 4") == run_command("fresh -s 7 -n 4")
+    expect pages_in("week1") == pages_in("fresh")
+  })
+}
