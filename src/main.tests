@@ -7,6 +7,7 @@ import server/scenarios {
   CommandResult, check_concurrent, main_host, read_file, read_file_bytes, remove_file, run_command,
   set_disk_fault, write_file,
 }
+import ./drawings { Drawing }
 import ./samples { items, measure, mixed, words_in }
 
 fn with_tool(scene: fn()) { scenarios.run(main, autostart: false, scene) }
@@ -964,5 +965,26 @@ test "a page is replaced even if it's cut short, or an editor has saved it anoth
 
     expect run_command("week1 -s 7 -n 4") == run_command("fresh -s 7 -n 4")
     expect pages_in("week1") == pages_in("fresh")
+  })
+}
+
+test "however near to a page a file is, a run removes or replaces it just if it is one" (
+  needed: Drawing,
+  others: [Drawing; 8],
+) with scenarios {
+  with_tool(() => {
+    for at, other in others { write_file("week1/key-{at + 2}.svg", other.file()) }
+    write_file("week1/quiz-1.svg", needed.file())
+    if not needed.is_page() {
+      expect_refused("-s 7 -n 1", "quiz-1.svg")
+      remove_file("week1/quiz-1.svg")
+    }
+
+    expect run_command("week1 -s 7 -n 1").exit_code == 0
+    expect read_file("week1/quiz-1.svg") == Page(mixed(7, 1), 1).quiz_svg(1)
+    for at, other in others {
+      expect read_file_bytes("week1/key-{at + 2}.svg")
+        == if other.is_page() { none } else { other.file() }
+    }
   })
 }

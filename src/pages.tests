@@ -1,3 +1,4 @@
+import ./drawings { Drawing }
 import ./samples { items, measure, mixed, words_in }
 
 test "every question is on exactly one page, in order" {
@@ -205,4 +206,25 @@ test "a title can't add markup" {
   drawn = Page(mixed(7, 1), 1).quiz_svg(1, Title("</title><g>&amp;]]>"))
   escaped = "&lt;/title&gt;&lt;g&gt;&amp;amp;]]&gt;"
   expect words_in(drawn)[0] == escaped and drawn.contains("<title>{escaped}</title>")
+}
+
+test "a file is a page just if its outermost element has a page's title or comment" (
+  drawings: [Drawing; 8],
+) {
+  for drawing in drawings { expect has_signature(drawing.file()) == drawing.is_page() }
+}
+
+test "a page is a page whatever follows" (drawings: [Drawing; 8], rest: List<u8>) {
+  for drawing in drawings {
+    if drawing.is_page() { expect has_signature(drawing.ending_in(rest)) }
+  }
+}
+
+test "no other file becomes a page by being cut short, or by having a page after its end" (
+  drawing: Drawing,
+) {
+  if drawing.is_page() { return }
+  file = drawing.file()
+  for size in 0..file.size { expect not has_signature(file[..size]) }
+  expect not has_signature(concat([file, "<svg><title>What the Slice Shows</title></svg>"]))
 }
