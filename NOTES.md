@@ -1,10 +1,8 @@
 # Notes
 
 ## Open questions
-- Is a tab or a line break at either end of a title a space to drop? We say no. The ticket calls them
-  control characters, so the title is refused. No-break and other wide or narrow spaces are dropped.
-- Should the footer give the title, for rule 10? We say no, since a title is no part of the quiz. To
-  get the same heading again, copy it from the top of the page.
+- If a drawing has two titles directly in its outermost element, which is its own? We say the first,
+  which a browser shows. So a poster stays even if a page's title was pasted in after its own.
 
 ## Rules that must always hold
 1. Exactly one choice has the shape of the true cut, however it's turned or flipped, and the key
@@ -48,13 +46,18 @@
 - A title is also refused if it has a line or paragraph separator, a control that overrides, embeds or
   isolates a direction of writing, U+FFFE or U+FFFF, which no SVG file can hold, or bytes that aren't
   UTF-8. Joiners and the left-to-right and right-to-left marks are kept. It may begin with a dash.
+- A tab or a line break at either end of a title is refused. No-break and other wide or narrow spaces
+  there are dropped.
 - Spaces inside a title are all kept, though a browser's tab shows a run of them as one.
 - A wide title is set smaller, down to the footer's size, and then narrower. One that piles more than
   two accents on a letter is set as small as it takes to stay above the instructions.
-- A file is removed as an old page only if it has both a page's exact name, such as `key-9.svg` or
-  `key-v4-9.svg` (v1 to v4), and a page's signature, even if it's been edited by hand. The signature is
-  the usual `<title>`, or on a page with my own title, an `<svg>` with a comment that doesn't show.
-  Other drawings, even with that same title, and links, folders and copies such as `key-9.svg.bak` stay.
+- A file is removed as an old page only if it has a page's exact name, such as `key-9.svg` or
+  `key-v4-9.svg` (v1 to v4), and is a page by README.md's rule. Links, folders and copies such as
+  `key-9.svg.bak` stay.
+- A drawing's title is all the text in its `<title>`, with references such as `&#58;` read as their
+  characters. Case and spaces count, even at either end. An entity from a DOCTYPE isn't looked up.
+- A page can be in UTF-8, in an encoding such as Latin-1, or in UTF-16 with a byte order mark. It can
+  have a DOCTYPE or comments before its `<svg>`, but no words.
 - Anything else is in the way if the new quiz or its key needs its name, even an empty or unreadable
   file or a broken link. On a disk that ignores case, that includes `Quiz-1.svg`. What a stopped save
   left behind is never in the way.

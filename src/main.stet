@@ -25,10 +25,7 @@ claim never uses files except [
 
 // A file is only removed if it's just been read, and has a page's signature.
 claim before io.remove(removed, _) {
-  last io.read(removed, _) returned contents
-    and (contents.contains("<title>What the Slice Shows")
-      or (contents.contains("<svg")
-        and contents.contains("<!-- A page made by slice, the maker of cross-section quizzes -->")))
+  last io.read(removed, _) returned contents and has_signature(contents)
 }
 
 // Makes a quiz on the cross-sections of solids. Saves it and its key in FOLDER, and prints its

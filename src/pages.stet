@@ -2,6 +2,7 @@
 import markup
 import vectors { vec2 }
 import ./catalog { Kind }
+import ./documents { Document }
 import ./figures
 import ./flat { Point }
 import ./grades { Grade }
@@ -81,11 +82,27 @@ pub fn Page.key_svg(self, version: Version, title: Title? = none) -> Text uses n
   @document(version, title, ": Key", header, rows)
 }
 
-// Tells a page of any quiz or key from someone else's file.
+// Tells a page of any quiz or key from someone else's file, which may quote a page or have one
+// pasted inside it.
 pub fn has_signature(contents: [u8]) -> Bool {
-  contents.contains("<title>{product}")
-    or (contents.contains("<svg")
-      and contents.contains("<!-- A page made by slice, the maker of cross-section quizzes -->"))
+  decoded = documents.from_utf16(contents)
+  var drawing = Document.of(decoded?.bytes else contents) else return false
+  if drawing.root != "svg" { return false }
+
+  var is_first_title = true
+  while drawing.next_child() is some(child) {
+    match child {
+      :comment(words) => if words == " A page made by slice, the maker of cross-section quizzes " {
+        return true
+      }
+      :element(name, words) => if name == "title" and is_first_title {
+        if words == product or words == "{product}: Key" { return true }
+        is_first_title = false
+      }
+    }
+  }
+
+  false
 }
 
 fn Page.document(

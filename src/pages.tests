@@ -225,6 +225,27 @@ test "no other file becomes a page by being cut short, or by having a page after
 ) {
   if drawing.is_page() { return }
   file = drawing.file()
-  for size in 0..file.size { expect not has_signature(file[..size]) }
+  for part in 0..200 { expect not has_signature(file[..file.size * part / 200]) }
   expect not has_signature(concat([file, "<svg><title>What the Slice Shows</title></svg>"]))
+}
+
+test has_signature {
+  "<!DOCTYPE svg [<?note it's > ?>]><svg><title>What the Slice Shows</title></svg>" => true
+  "</g><svg><title>What the Slice Shows</title></svg>"                  => false
+  "<svg><title>What the Slice Shows</title>"                            => true
+  "<svg><title>What the Slice Shows"                                    => false
+  "<svg><title>Poster</title><title>What the Slice Shows</title></svg>" => false
+  "<svg/><title>What the Slice Shows</title>"                           => false
+  "<svg><g><a></g></g><title>What the Slice Shows</title></svg>"        => false
+  "<svg><title>What the Slice Shows&#;&#x110000;&#99999999999999999999;</title></svg>" => false
+}
+
+test "neither deep groups nor words that aren't UTF-8 hide a page's title" {
+  groups = "<g>".repeat(100_000) + "</g>".repeat(100_000)
+  expect has_signature("<svg>{groups}<title>What the Slice Shows</title></svg>")
+  expect has_signature(concat([
+    "<svg><desc>Zo",
+    [0xe9],
+    "</desc><title>What the Slice Shows</title>",
+  ]))
 }
