@@ -988,3 +988,33 @@ test "however near to a page a file is, a run removes or replaces it just if it 
     }
   })
 }
+
+test "two students on one line are refused" with scenarios {
+  with_tool(() => {
+    stderr =
+      "slice: line 2: it may hold two students, since the name has a version between commas\n"
+    class = "Seat 1,1,ABC\nSeat 2,1,DDDSeat 3,2,BDB\nSeat 4,2,A-B\n"
+    expect mark_class("-s 7 -n 3 --versions 2", class) == CommandResult { exit_code: 1, stderr }
+  })
+}
+
+test "other names with commas and numbers are marked, and so is one with a tab" with scenarios {
+  with_tool(() => {
+    class = "3,Desk 1,2,1,ABC\nDesk 2,12,row 1,2,A-B\nDesk\t3,1,DDD\n"
+    expected = """
+      Quiz 7 · 3 questions · mixed grades
+      Students
+      3,Desk 1,2: 3 of 3
+      Desk 2,12,row 1: 1 of 3 (Q1 foreshortened, Q2 blank)
+      Desk\t3: 0 of 3 (Q1 foreshortened, Q2 extra face, Q3 foreshortened)
+      Questions
+      Q1: 1 of 3 (foreshortened 2)
+      Q2: 1 of 3 (extra face 1, blank 1)
+      Q3: 2 of 3 (foreshortened 1)
+      Mistakes
+      extra face: 1 of 2
+      foreshortened: 3 of 8
+      """
+    expect mark_class("-s 7 -n 3 --versions 2", class) == CommandResult { stdout: expected + "\n" }
+  })
+}
