@@ -65,3 +65,37 @@ test "a class that's written down is read back whole" (class: List<(Text, Bool, 
 
   expect if class.is_empty() { refusal(file) != "accepted" } else { read_class(file) == expected }
 }
+
+// The ways to write a student's line, for a quiz of four versions.
+data Line { name: Text, version: Version, zeros: Zeros, space: Space, answers: ThreeAnswers }
+type Zeros = Int where 0 <= it <= 2
+
+table Space | typed: Str {
+  without   | ""
+  plain     | " "
+  tab       | "\t"
+  no_break  | "\u{a0}"
+  bom       | "\u{feff}"
+}
+
+fn Line.written(self) -> Text {
+  letters = @answers.map(answer => if answer is some(it) { questions.letter(it) } else { "-" })
+  fields: List<Text> = [@name, "{"0".repeat(@zeros)}{@version}", letters.join("")]
+  fields.map(field => "{@space.typed}{field}{@space.typed}").join(",")
+}
+
+test "files that are joined give all their students, or are refused" (
+  first: Line,
+  second: Line,
+  between: Text,
+) {
+  quiz = Quiz { ..mixed(7, 3), versions: 4 }
+  apart = (read_papers(first.written(), quiz) + read_papers(second.written(), quiz)) catch _ {
+    return
+  }
+
+  for joint in ["", "\n", "\u{2028}", between[..]] {
+    joined = read_papers("{first.written()}{joint}{second.written()}", quiz) catch _ { continue }
+    expect joined.size >= apart.size
+  }
+}
