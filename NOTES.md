@@ -79,6 +79,8 @@
 - A line is bad if it lacks a field, or has an empty or repeated name, a version that the quiz lacks,
   another character among its answers, or too many or too few. A name is repeated even if its
   accents are encoded another way, but `Seat 2` and `seat 2` are two students.
+- A line is bad, as it may hold two students, if its name has just a number from 1 to 4 between two
+  commas, however many versions the quiz has. The number is read as a version is, so `01` counts.
 - A bad line exits with 1 and prints no report. The message says what's wrong with the first one, as
   "line 3", counting every line. A file that's unreadable, isn't UTF-8 or has no students exits with 1.
 - A report lists a question's mistakes by count, largest first, with blanks last. It lists the quiz's

@@ -12,6 +12,7 @@ pub type Refusal = bad_line(number: Int, problem: Problem) | no_students
 pub type Problem =
   | missing_field
   | empty_name
+  | two_students
   | repeated_name(Text)
   | unknown_version(found: Text, versions: Version)
   | stray_character(Text)
@@ -31,6 +32,7 @@ Problem is Shown {
     match self {
       :missing_field => "expected a name, a version and answers, as in Seat 4,1,AB-D"
       :empty_name => "the name is empty"
+      :two_students => "it may hold two students, since the name has a version between commas"
       :repeated_name(name) => "the name {name} is repeated"
       :unknown_version(found, versions) => "there's no version {found} with --versions {versions}"
       :stray_character(found) => "{found} isn't an answer. Use A to D, or - for a blank"
@@ -91,6 +93,7 @@ fn read_paper(line: Str, quiz: Quiz) -> Paper {
   (rest, some(letters)) = line.cut_last(',') else fail Problem.missing_field
   (name, some(digits)) = rest.cut_last(',') else fail Problem.missing_field
   if name.is_blank() { fail Problem.empty_name }
+  if has_version_inside(name) { fail Problem.two_students }
   version = read_version(unicode.trim(digits), quiz.versions)
 
   var answers = List<Position?>()
@@ -102,9 +105,18 @@ fn read_paper(line: Str, quiz: Quiz) -> Paper {
   Paper { name: unicode.trim(name), version, answers }
 }
 
+// If two lines are run together, the first student's version ends up in the second one's name.
+fn has_version_inside(name: Str) -> Bool {
+  inside = name.cut(',').1 else return false
+  (between, some(_)) = inside.cut_last(',') else return false
+  between.split(',').any(part => version_in(unicode.trim(part)) is not none)
+}
+
+fn version_in(digits: Str) -> Version? { Version.of(try digits.parse_digits(10)) }
+
 fn read_version(digits: Str, versions: Version) -> Version {
   if digits.is_empty() { fail Problem.missing_field }
-  if digits.parse_digits(10) is some(number) and 1 <= number <= versions { return Version(number) }
+  if version_in(digits) is some(version) and version <= versions { return version }
   fail Problem.unknown_version(digits, versions)
 }
 

@@ -48,22 +48,50 @@ test "a name is repeated however its accents are encoded, but not if its case di
   expect read_class("Bo,1,ABC\nbo,1,ABC").size == 2
 }
 
+test "a name can't have just a number from 1 to 4 between commas, whatever versions the quiz has" {
+  name =
+    each("Bo,1,DDDCy", "Bo,4,DDDCy", "Bo, 2\t,Cy", "Bo,\u{a0}3,", ",1,", "Bo,01,Cy", "a,b,c,2,d,e")
+  expect read_class("{name},2,BDB") fails Refusal.bad_line(1, :two_students)
+}
+
+test "any other name with commas is good" {
+  name =
+    each("1", "1,2", "1,a,2", "a,0,b", "a,5,b", "a,12,b", "a,1 2,b", "a,+1,b", "a,row 1,b", "a,,b")
+  expect read_class("{name},2,BDB")[0].name == name
+}
+
 expect refusal(each("", "\u{feff}", "\r\n \n")) == "the file has no students"
 expect read_class("Bo,99999999999999999999,ABC") fails Refusal.bad_line(1, :unknown_version(_, _))
 
 type ThreeAnswers = [Position?; 3]
 
-test "a class that's written down is read back whole" (class: List<(Text, Bool, ThreeAnswers)>) {
+fn is_bad_name(name: Str) -> Bool {
+  parts = name.split(',').map(part => unicode.trim(part).trim_start_chars("0"))
+  parts.size > 2 and parts[1..parts.size - 1].any(part => part is "1" | "2" | "3" | "4")
+}
+
+test "a class that's written down is read back whole, unless a name is bad" (
+  class: List<(Text, Bool, ThreeAnswers)>,
+) {
   var file = "", expected = List<Paper>()
   for at, (words, is_second, answers) in class {
     name = "Seat {words.replace("\n", ",").replace("\r", ",").replace("\u{feff}", ",")} {at}"
     version: Version = if is_second { 2 } else { 1 }
     letters = answers.map(answer => if answer is some(it) { questions.letter(it) } else { "-" })
-    file += "{name},{version},{letters.join("")}\n"
-    expected.push(Paper { name, version, answers: copy answers[..] })
+    line = "{name},{version},{letters.join("")}\n"
+    if is_bad_name(name) {
+      expect refusal(file + line).starts_with("line {expected.size + 1}: ")
+    } else {
+      file += line
+      expected.push(Paper { name, version, answers: copy answers[..] })
+    }
   }
 
-  expect if class.is_empty() { refusal(file) != "accepted" } else { read_class(file) == expected }
+  expect if expected.is_empty() {
+    refusal(file) != "accepted"
+  } else {
+    read_class(file) == expected
+  }
 }
 
 // The ways to write a student's line, for a quiz of four versions.
