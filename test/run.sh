@@ -33,3 +33,22 @@ for make in mkfifo "ln -s ../whole/key-2.svg" "ln -s ../gone"; do
   ls -Ali mine | cmp - before
   rm mine/key-2.svg
 done
+
+# A save that's paused finishes in the folder that it began in, though that's been renamed or its
+# link has been pointed elsewhere, and another quiz has been saved under its name.
+"$PROGRAM" long --seed 1 --questions 2000 > expected
+"$PROGRAM" short --seed 2 --questions 4 > /dev/null
+for kind in folder link; do
+  if [ $kind = link ]; then mkdir old && ln -s old w; fi
+  "$PROGRAM" w --seed 1 --questions 2000 > answers &
+  until [ -e w/key-1.svg ]; do sleep 0.01; kill -0 $!; done
+  kill -STOP $! || echo "it had already finished"
+  if [ $kind = link ]; then mkdir new && ln -sfn new w; else mv w old; fi
+  "$PROGRAM" w --seed 2 --questions 4 > /dev/null || echo "the second run failed"
+  kill -CONT $! || true
+  wait $!
+  diff -rq short w/
+  diff -rq long old
+  cmp expected answers
+  rm -r w old
+done
