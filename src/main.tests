@@ -1018,3 +1018,46 @@ test "other names with commas and numbers are marked, and so is one with a tab" 
     expect mark_class("-s 7 -n 3 --versions 2", class) == CommandResult { stdout: expected + "\n" }
   })
 }
+
+fn move(from: Path, to: Path) {
+  main_host().run_function(() => { expect io.rename(from, to) succeeds })
+}
+
+test "whenever its folder is replaced, a save finishes in one folder and leaves the other alone"
+    with scenarios {
+  with_tool(() => {
+    is_link = each(false, true)
+    whole = run_command("fresh -s 1 -n 1")
+    var operation = 1
+    loop {
+      here: Path = "try{operation}"
+      expect run_command("{here}/first -s 2 -n 5").exit_code == 0
+      expect run_command("{here}/second -s 3 -n 5").exit_code == 0
+      (first, second) = (pages_in("{here}/first"), pages_in("{here}/second"))
+      if is_link { make_link("first", "{here}/w") } else { move("{here}/first", "{here}/w") }
+
+      (ran, had_begun) = sim.pause_at_file_operation(
+        operation,
+        1m,
+        () => run_command("{here}/w -s 1 -n 1"),
+        _ => {
+          has_begun = pages_in("{here}/w") != first
+          move("{here}/w", if is_link { "{here}/old-link" } else { "{here}/first" })
+          if is_link { make_link("second", "{here}/w") } else { move("{here}/second", "{here}/w") }
+          has_begun
+        },
+      )
+
+      if had_begun is none { break }
+
+      // A run that has changed nothing yet may begin in the second folder.
+      after = (pages_in("{here}/first"), pages_in("{here}/w"))
+      expect after == (pages_in("fresh"), second)
+        or (had_begun == false and after == (first, pages_in("fresh")))
+      expect ran == whole
+      operation += 1
+    }
+
+    expect operation > 10
+  })
+}
