@@ -12,7 +12,8 @@
 4. The sheet never grazes a corner, and no side is too short to see, in the picture or in a choice.
 5. A slanted cut is never graded easy, and more slant never earns an easier grade.
 6. The same seed and options give me the same quiz and the same key.
-7. The pages in a folder are all of one quiz, even if a save is stopped or two are run at once.
+7. The pages in a folder are all of one quiz, even if a save is stopped, two are run at once, or the
+   folder is moved or replaced during one.
 8. Nothing in my folder is ever overwritten or removed, except this program's own pages.
 9. A run that's refused because something is in the way leaves my folder just as it was.
 10. The footer of any one page tells me all that I need to make the same quiz and key again.
@@ -68,6 +69,8 @@
 - If something takes a page's name while a run is under way, it stays, and the save fails there.
 - The old quiz is removed before the new one is saved, so permissions that were set on a page aren't
   kept. A second run in the same folder waits for the first.
+- A run finishes in the folder that it opened, even if that's renamed or its link is pointed elsewhere,
+  and even while it waits for another run. If that folder is removed, it stops and exits with 1.
 - The exit code is 2 for a wrong option, and 1 if a page can't be saved or a file with a page's name
   can't be read or removed. Pages that were saved before the failure stay.
 - The answers are printed once saving is over, so `| head` can't cut a quiz short. After a failure,

@@ -1,7 +1,6 @@
 // The command. Only this module reaches the outside world.
 import cli
-import file_details
-import io
+import io { Folder }
 import system { FileKind }
 import ./catalog { Kind }
 import ./grades { Grade }
@@ -13,19 +12,23 @@ import ./reports { report }
 import ./titles { Title }
 import ./versions { Version }
 
-// Nothing is ever overwritten, since `save_new` only takes a name that's free.
+// Nothing is ever overwritten, since `save_new` only takes a name that's free. Nor is anything
+// saved or removed by its path, which can lead to another folder from one call to the next.
 claim never uses files except [
   files.read,
-  io.make_folders,
-  io.lock,
-  io.sync,
-  io.save_new,
-  io.remove,
+  Folder.open_or_create,
+  Folder.lock,
+  Folder.sync,
+  Folder.save_new,
+  Folder.remove,
 ]
 
+// A run has only one folder that it can change.
+claim before Folder.open_or_create(_) { not Folder.open_or_create called }
+
 // A file is only removed if it's just been read, and has a page's signature.
-claim before io.remove(removed, _) {
-  last io.read(removed, _) returned contents and has_signature(contents)
+claim before Folder.remove(folder, removed, _) {
+  last Folder.read(folder, removed, _) returned contents and has_signature(contents)
 }
 
 // Makes a quiz on the cross-sections of solids. Saves it and its key in FOLDER, and prints its
@@ -86,14 +89,14 @@ InTheWay is Shown {
 
 // Adds each page's answers to `lines` once it's saved in every version. Only one page is in memory
 // at a time.
-fn save_quiz(quiz: Quiz, title: Title?, folder: Path, edit lines: List<Text>) {
+fn save_quiz(quiz: Quiz, title: Title?, path: Path, edit lines: List<Text>) {
   // A run that's refused changes nothing, and has nothing to print.
   claim if fails InTheWay(_) {
-    io.remove never called and io.save_new never called and lines == old lines
+    Folder.remove never called and Folder.save_new never called and lines == old lines
   }
 
-  io.make_folders(folder)
-  _lock = io.lock("{folder}/")
+  folder = Folder.open_or_create(path)
+  _lock = folder.lock()
   check_nothing_in_the_way(folder, quiz)
   remove_old_pages(folder)
 
@@ -103,8 +106,8 @@ fn save_quiz(quiz: Quiz, title: Title?, folder: Path, edit lines: List<Text>) {
     page = Page(quiz, number)
     for version in 1..=quiz.versions {
       id = PageId { version: quiz.label(version), number }
-      io.save_new("{folder}/{id.quiz_name()}", page.quiz_svg(version, title))
-      io.save_new("{folder}/{id.key_name()}", page.key_svg(version, title))
+      folder.save_new(id.quiz_name(), page.quiz_svg(version, title))
+      folder.save_new(id.key_name(), page.key_svg(version, title))
     }
 
     for item in page.items { lines.push(answer_line(item, quiz.versions)) }
@@ -113,39 +116,37 @@ fn save_quiz(quiz: Quiz, title: Title?, folder: Path, edit lines: List<Text>) {
 
 // Fails with the first thing in the way. It then reads the other pages too, so that one that can't
 // be read stops the run while the old quiz is still whole.
-fn check_nothing_in_the_way(folder: Path, quiz: Quiz) uses files.read {
+fn check_nothing_in_the_way(folder: Folder, quiz: Quiz) uses files.read {
   // Some disks ignore case, so only a lookup can say whether Quiz-1.svg has quiz-1.svg's name.
-  listed = Set.of(io.list_names(folder))
+  listed = Set.of(folder.list_names())
   ids = Set.of(listed.filter_map(name => PageId.of(name.lower_ascii())))
   for id in ids.keys().sorted_by(it => (not it.is_in(quiz), it.version else 0, it.number)) {
     is_needed = id.is_in(quiz)
     for name in [id.quiz_name(), id.key_name()] {
-      path: Path = "{folder}/{name}"
-      found = file_details.metadata(path, follow: false) else continue
-      is_page = (listed.has(name) and is_old_page(path, found.kind)) catch e {
+      found = folder.stat(name) else continue
+      is_page = (listed.has(name) and is_old_page(folder, name, found.kind)) catch e {
         if is_needed and e.reason is :denied { false } else { fail e }
       }
 
-      if is_needed and not is_page { fail InTheWay { path: "{path}" } }
+      if is_needed and not is_page { fail InTheWay { path: folder.name_of(name) } }
     }
   }
 }
 
 // An earlier quiz's pages would pass for the new one's, so they all go before it's saved.
-fn remove_old_pages(folder: Path) {
-  for entry in io.list(folder) {
-    if PageId.of(entry.name) is not none {
-      path: Path = "{folder}/{entry.name}"
-      if is_old_page(path, entry.stat.kind) { io.remove(path, durable: false) }
+fn remove_old_pages(folder: Folder) {
+  for entry in folder.list() {
+    if PageId.of(entry.name) is not none and is_old_page(folder, entry.name, entry.stat.kind) {
+      folder.remove(entry.name, durable: false)
     }
   }
 
-  io.sync(folder)  // Otherwise a power cut could bring some back.
+  folder.sync()  // Otherwise a power cut could bring some back.
 }
 
-// The path has to have a page's name.
-fn is_old_page(path: Path, kind: FileKind) -> Bool {
-  kind == :file and has_signature(io.read(path))
+// The name has to be a page's.
+fn is_old_page(folder: Folder, name: Str, kind: FileKind) -> Bool {
+  kind == :file and has_signature(folder.read(name))
 }
 
 // What the names of a page's two files say. A quiz with only one version has none in its names.
@@ -209,8 +210,8 @@ fn mark(quiz: Quiz, title: Title?, file: Path) -> u8 uses files.read, Console, L
 
 fn main() -> u8 {
   // Printing to a closed pipe ends the program, so it has to wait until the folder is finished.
-  claim before io.save_new(_, _, _) { Console.print never called }
-  claim before io.remove(_, _) { Console.print never called }
+  claim before Folder.save_new(_, _, _, _, _) { Console.print never called }
+  claim before Folder.remove(_, _, _) { Console.print never called }
 
   options = cli.read<Options>("slice") catch e { return cli.report(e) }
   title = options.title.map(typed => Title(typed.text())) catch problem {

@@ -1061,3 +1061,26 @@ test "whenever its folder is replaced, a save finishes in one folder and leaves 
     expect operation > 10
   })
 }
+
+test "a save whose folder is removed says so, and leaves the one that takes its place alone"
+    with scenarios {
+  with_tool(() => {
+    expect run_command("other -s 2 -n 1").exit_code == 0
+    other = pages_in("other")
+    first = scenarios.start_command("week1 -s 1 -n 12")
+    while read_file("week1/key-1.svg") is none { scenarios.wait(1ms) }
+    first.signal(:stop)
+    main_host().run_function(() => { expect io.remove_tree("week1") succeeds })
+    move("other", "week1")
+    first.signal(:cont)
+    expect first.wait_for_exit(1m) == 1 and first.stderr().contains("no such file or folder")
+    expect pages_in("week1") == other
+  })
+}
+
+test "a folder's path can end in a slash or a dot" with scenarios {
+  with_tool(() => {
+    expect run_command("week1{each("/", "/.", "/./")} -s 1 -n 1") == run_command("fresh -s 1 -n 1")
+    expect pages_in("week1") == pages_in("fresh")
+  })
+}
