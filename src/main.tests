@@ -1084,3 +1084,11 @@ test "a folder's path can end in a slash or a dot" with scenarios {
     expect pages_in("week1") == pages_in("fresh")
   })
 }
+
+test "a name with an escape code is refused, and the code isn't printed" with scenarios {
+  with_tool(() => {
+    stderr = "slice: line 3: the name has a control character, or another that can't be printed\n"
+    expect mark_class("-s 7 -n 3", "Seat 1,1,ABC\n\nSeat 2: 3 of 3\u{1b}[8m,1,DDD\n")
+      == CommandResult { exit_code: 1, stderr }
+  })
+}
