@@ -1092,3 +1092,38 @@ test "a name with an escape code is refused, and the code isn't printed" with sc
       == CommandResult { exit_code: 1, stderr }
   })
 }
+
+// These are safe, though a terminal acts on them. Some writing needs the three marks of direction.
+const harmless = "\t\n\u{61c}\u{200e}\u{200f}"
+
+fn commands_terminal(character: Char) -> Bool {
+  character.is_unsafe_to_print() and not harmless.contains("{character}")
+}
+
+fn expect_nothing_commands_terminal(class: Str) {
+  ran = mark_class("-s 7 -n 1", class)
+  expect not (ran.stdout + ran.stderr).char_list().any(character => commands_terminal(character))
+}
+
+test "no control character reaches the terminal, from any place in a class's file" with scenarios {
+  set_time_limit(120s)
+  with_tool(() => {
+    class =
+      each("A?n,1,A", "?Ann?,1,A", "A?n,1,A\nA?n,1,A", "Ann,1?1,A", "Ann,1,A?", "A?n", "A?,1,n,1,A")
+    for code in 0..0x2100 {
+      if Char.of(u32(code)) is some(character) and commands_terminal(character) {
+        expect_nothing_commands_terminal(class.replace("?", "{character}"))
+      }
+    }
+  })
+}
+
+test "whatever a line's fields hold, neither a report nor a message commands the terminal" (
+  words: Text,
+) with scenarios {
+  with_tool(() => {
+    for class in ["?,1,A", "?,1,A\n?,1,A", "Ann,?,A", "Ann,1,?", "?"] {
+      expect_nothing_commands_terminal(class.replace("?", words))
+    }
+  })
+}

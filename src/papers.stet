@@ -61,6 +61,11 @@ pub fn read_papers(file: Str, quiz: Quiz) -> List<Paper> {
     }
   }
 
+  // No name can command a terminal, break a report's line or turn its score backward.
+  claim if succeeds {
+    every paper in result { is_safe_to_print(paper.name) }
+  }
+
   var papers = List<Paper>(), names = Set<Text>()
   for at, line in lines_of(file) {
     invariant every paper in papers { names.has(unicode.nfc(paper.name)) }
@@ -76,6 +81,13 @@ pub fn read_papers(file: Str, quiz: Quiz) -> List<Paper> {
 
   if papers.is_empty() { fail Refusal.no_students }
   papers
+}
+
+spec fn is_safe_to_print(name: Str) -> Bool {
+  every character in name.char_list() {
+    (character >= ' ' or character == '\t')
+      and character is not '\u{7f}'..='\u{9f}' | '\u{2028}'..='\u{202e}' | '\u{2066}'..='\u{2069}'
+  }
 }
 
 // Some spreadsheets end a line with CR alone. A name can have commas, so if that didn't count, the
