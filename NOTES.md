@@ -25,6 +25,7 @@
 14. Marking changes no file.
 15. Every page shows my whole title as I typed it, and no title can spoil a page.
 16. A title changes no question, choice, answer or mark.
+17. Nothing in a class's file can command my terminal, through a report or a message.
 
 ## Other rules
 - Size isn't part of shape. Every choice is drawn equally wide, so a larger or smaller copy of the
@@ -84,6 +85,8 @@
   accents are encoded another way, but `Seat 2` and `seat 2` are two students.
 - A line is bad, as it may hold two students, if its name has just a number from 1 to 4 between two
   commas, however many versions the quiz has. The number is read as a version is, so `01` counts.
+- A name's characters are checked after the spaces around it are dropped, so a form feed or a line
+  separator at either end is ignored. A message that quotes a field escapes its control characters.
 - A bad line exits with 1 and prints no report. The message says what's wrong with the first one, as
   "line 3", counting every line. A file that's unreadable, isn't UTF-8 or has no students exits with 1.
 - A report lists a question's mistakes by count, largest first, with blanks last. It lists the quiz's

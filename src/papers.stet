@@ -2,6 +2,7 @@
 import unicode
 import ./questions { Position }
 import ./quizzes { Quiz }
+import ./titles
 import ./versions { Version }
 
 // An answer is the position of the choice that was circled, or none if it's blank.
@@ -13,6 +14,7 @@ pub type Problem =
   | missing_field
   | empty_name
   | two_students
+  | unprintable_name
   | repeated_name(Text)
   | unknown_version(found: Text, versions: Version)
   | stray_character(Text)
@@ -33,6 +35,7 @@ Problem is Shown {
       :missing_field => "expected a name, a version and answers, as in Seat 4,1,AB-D"
       :empty_name => "the name is empty"
       :two_students => "it may hold two students, since the name has a version between commas"
+      :unprintable_name => "the name has a control character, or another that can't be printed"
       :repeated_name(name) => "the name {name} is repeated"
       :unknown_version(found, versions) => "there's no version {found} with --versions {versions}"
       :stray_character(found) => "{found} isn't an answer. Use A to D, or - for a blank"
@@ -103,9 +106,14 @@ fn read_paper(line: Str, quiz: Quiz) -> Paper {
   }
 
   (rest, some(letters)) = line.cut_last(',') else fail Problem.missing_field
-  (name, some(digits)) = rest.cut_last(',') else fail Problem.missing_field
+  (typed, some(digits)) = rest.cut_last(',') else fail Problem.missing_field
+  name = unicode.trim(typed)
   if name.is_blank() { fail Problem.empty_name }
   if has_version_inside(name) { fail Problem.two_students }
+  if not name.char_list().all(it => it == '\t' or titles.can_have(it)) {
+    fail Problem.unprintable_name
+  }
+
   version = read_version(unicode.trim(digits), quiz.versions)
 
   var answers = List<Position?>()
@@ -114,7 +122,7 @@ fn read_paper(line: Str, quiz: Quiz) -> Paper {
   }
 
   if answers.size != quiz.count { fail Problem.wrong_count(answers.size, quiz.count) }
-  Paper { name: unicode.trim(name), version, answers }
+  Paper { name, version, answers }
 }
 
 // If two lines are run together, the first student's version ends up in the second one's name.

@@ -1,4 +1,5 @@
 import ./samples { mixed }
+import ./titles { Title }
 
 // Reads the papers for three questions in two versions.
 fn read_class(file: Str) -> List<Paper> { read_papers(file, Quiz { ..mixed(7, 3), versions: 2 }) }
@@ -60,12 +61,44 @@ test "any other name with commas is good" {
   expect read_class("{name},2,BDB")[0].name == name
 }
 
+test "a name can't have a character that a title can't" {
+  character = each(
+    "\u{0}",
+    "\u{8}",
+    "\u{b}",
+    "\u{1b}",
+    "\u{7f}",
+    "\u{85}",
+    "\u{9b}",
+    "\u{2028}",
+    "\u{202e}",
+    "\u{2066}",
+    "\u{fffe}",
+    "\u{10fe9b}",
+  )
+  expect read_class("B{character}o,1,ABC") fails Refusal.bad_line(1, :unprintable_name)
+}
+
+test "a name can have a tab, a joiner or a mark of direction" {
+  name = each("Desk\t3", "👩\u{200d}🎓", "כיתה 3\u{200f}")
+  expect read_class("{name},1,ABC")[0].name == name
+}
+
+test "a control character that's dropped as a space around a name does no harm" {
+  space = each("\u{b}", "\u{c}", "\u{85}", "\u{2028}", "\u{2029}")
+  expect read_class("{space}Bo{space},1,ABC")[0].name == "Bo"
+}
+
 expect refusal(each("", "\u{feff}", "\r\n \n")) == "the file has no students"
 expect read_class("Bo,99999999999999999999,ABC") fails Refusal.bad_line(1, :unknown_version(_, _))
 
 type ThreeAnswers = [Position?; 3]
 
 fn is_bad_name(name: Str) -> Bool {
+  for character in name.replace("\t", " ").chars {
+    _ = Title("a{character}a") catch _ { return true }
+  }
+
   parts = name.split(',').map(part => unicode.trim(part).trim_start_chars("0"))
   parts.size > 2 and parts[1..parts.size - 1].any(part => part is "1" | "2" | "3" | "4")
 }

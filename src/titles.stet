@@ -29,6 +29,8 @@ pub fn Title.new(typed: Str) -> Title {
   Title { words }
 }
 
+pub fn can_have(character: Char) -> Bool { problem_with(character) is none }
+
 fn problem_with(character: Char) -> Problem? {
   match character {
     '\u{0}'..='\u{1f}' | '\u{7f}'..='\u{9f}' | '\u{2028}' | '\u{2029}' => :control
