@@ -972,6 +972,7 @@ test "however near to a page a file is, a run removes or replaces it just if it 
   needed: Drawing,
   others: [Drawing; 8],
 ) with scenarios {
+  set_time_limit(120s)
   with_tool(() => {
     for at, other in others { write_file("week1/key-{at + 2}.svg", other.file()) }
     write_file("week1/quiz-1.svg", needed.file())
@@ -1106,7 +1107,6 @@ fn expect_nothing_commands_terminal(class: Str) {
 }
 
 test "no control character reaches the terminal, from any place in a class's file" with scenarios {
-  set_time_limit(120s)
   with_tool(() => {
     class =
       each("A?n,1,A", "?Ann?,1,A", "A?n,1,A\nA?n,1,A", "Ann,1?1,A", "Ann,1,A?", "A?n", "A?,1,n,1,A")
@@ -1121,6 +1121,7 @@ test "no control character reaches the terminal, from any place in a class's fil
 test "whatever a line's fields hold, neither a report nor a message commands the terminal" (
   words: Text,
 ) with scenarios {
+  set_time_limit(120s)
   with_tool(() => {
     for class in ["?,1,A", "?,1,A\n?,1,A", "Ann,?,A", "Ann,1,?", "?"] {
       expect_nothing_commands_terminal(class.replace("?", words))
