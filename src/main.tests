@@ -8,9 +8,13 @@ import server/scenarios {
   set_disk_fault, write_file,
 }
 import ./drawings { Drawing }
+import ./runs {
+  FewPages, drawing, expect_quiz, expect_refused, footer_of, footers_in, make_link, mark_class,
+  names_in, pages_in, saved, snapshot,
+}
 import ./samples { items, measure, mixed, words_in }
 
-fn with_tool(scene: fn()) { scenarios.run(main, autostart: false, scene) }
+pub fn with_tool(scene: fn()) { scenarios.run(main, autostart: false, scene) }
 
 test "a seed always gives the same answers" with scenarios {
   with_tool(() => {
@@ -149,7 +153,7 @@ test "files that are only named like pages are left alone" with scenarios {
   with_tool(() => {
     expect run_command("out -s 1 -n 1").exit_code == 0
     names = ["quiz-02.svg", "quiz-+2.svg", "quiz-0.svg", "key-2.svg.bak", "key-2.png", "map-2.svg"]
-    contents = each("mine", read_file("out/quiz-1.svg") else panic("it was saved"))
+    contents = each("mine", saved("out/quiz-1.svg"))
     for name in names { write_file("out/{name}", contents) }
     expect run_command("out -s 2 -n 1").exit_code == 0
     for name in names { expect read_file("out/{name}") == contents }
@@ -164,8 +168,6 @@ test "a drawing of the user's own is left alone, even if it has a later page's n
     expect read_file("out/key-2024.svg") == "<svg><title>My house key</title></svg>"
   })
 }
-
-type FewPages = Int where 1 <= it <= 3
 
 test "of the files that a new quiz has no use for, just the old pages go" (
   old_pages: FewPages,
@@ -210,59 +212,48 @@ test "a save that fails doesn't leave the old key beside the new quiz" with scen
   })
 }
 
-// Returns the footers of the pages in the folder, which say what quiz they're from.
-fn quizzes_in(folder: Str, pages: Int) -> Set<Text> {
-  var footers = Set<Text>()
-  for number in 1..=pages {
-    for name in ["quiz", "key"] {
-      page = read_file("{folder}/{name}-{number}.svg") else continue
-      footer = page.cut_text(">Quiz ").1 else panic("a page is saved whole")
-      footers.add(footer.cut('<').0)
-    }
-  }
+// Returns the footers of the folder's pages without their versions, which leaves the quiz that
+// they're from. A stopped save can also leave a hidden file, which is no page.
+fn quizzes_in(folder: Path) -> Set<Text> {
+  names = names_in(folder).filter(name => not name.starts_with("."))
+  Set.of(names.map(name => {
+    parts = footer_of(saved("{folder}/{name}")).split_text(" · ")
+    parts.filter(part => not part.starts_with("version ")).join(" · ")
+  }))
+}
 
-  footers
+fn expect_one_quiz_after_faults(before: Str, after: Str) {
+  expect run_command("out -s 1 {before}").exit_code == 0
+  simulate(() => { _ = run_command("out -s 2 {after}") })
+  left = quizzes_in("out")
+  expect left.size <= 1
+  expect left.all(quiz => quiz.starts_with("Quiz 1 ") or quiz.starts_with("Quiz 2 "))
 }
 
 test "whatever stops a save, the folder's pages are all of one quiz" with scenarios {
-  with_tool(() => {
-    expect run_command("out -s 1 -n 9").exit_code == 0
-    simulate(() => { _ = run_command("out -s 2 -n 5") })
-    expect quizzes_in("out", 3).size <= 1
+  with_tool(() => expect_one_quiz_after_faults("-n 1 --versions 3", "-n 1 --versions 2"))
+}
 
+test "the run after a stopped save leaves only its own quiz" with scenarios {
+  with_tool(() => {
+    expect_one_quiz_after_faults("-n 9", "-n 5")
     expect run_command("out -s 3 -n 5").exit_code == 0
-    expect quizzes_in("out", 3) == Set.of(["3 · 5 questions · mixed grades"])
+    expect quizzes_in("out") == Set.of(["Quiz 3 · 5 questions · mixed grades"])
   })
 }
 
-test "two runs at once leave one whole quiz" with scenarios {
-  with_tool(() => check_concurrent("out -s 1 -n 5", "out -s 2 -n 1"))
-}
+test "two runs at once leave one whole quiz, whatever versions and titles they have"
+    with scenarios {
+  (first, second) =
+    each(("-n 5", "-n 1"), ("-n 1 --versions 2", "-n 1"), ("-n 1 --title A", "-n 1 --title B"))
 
-const drawing = "<svg xmlns='http://www.w3.org/2000/svg'><title>Nets of a cube</title></svg>\n"
-
-fn make_link(target: Path, at: Path) {
-  main_host().run_function(() => { expect file_details.make_symlink(target, at) succeeds })
-}
-
-// Returns all that's in week1, with each thing's identity, time and contents.
-fn snapshot() -> List<(Text, io.Stat, List<u8>?)> {
-  entries =
-    main_host().run_function(() => io.walk("week1", _ => true) catch _ { panic("it's there") })
-  entries.map(entry => (entry.name, entry.stat, read_file_bytes("week1/{entry.name}")))
-}
-
-fn expect_refused(options: Str, in_the_way: Str) {
-  before = snapshot()
-  stderr = "slice: \"week1/{in_the_way}\" is in the way. Move it, or choose another folder.\n"
-  expect run_command("week1 {options}") == CommandResult { exit_code: 1, stderr }
-  expect snapshot() == before
+  with_tool(() => check_concurrent("out -s 1 {first}", "out -s 2 {second}"))
 }
 
 test "a drawing with a name that the quiz needs is in the way" with scenarios {
   with_tool(() => {
     write_file("week1/quiz-1.svg", drawing)
-    expect_refused("-s 1 -n 4", "quiz-1.svg")
+    expect_refused("week1", "-s 1 -n 4", "quiz-1.svg")
   })
 }
 
@@ -277,8 +268,10 @@ test "a drawing is only in the way of a quiz that's long enough to need its name
       4. C  trapezoid (rectangular prism, hard)
       """
     expect run_command("week1 -s 7 -n 4") == CommandResult { stdout: answers + "\n" }
-    expect_refused("-s 8 -n 5", "key-2.svg")
-    expect quizzes_in("week1", 1) == Set.of(["7 · 4 questions · mixed grades"])
+    expect_refused("week1", "-s 8 -n 5", "key-2.svg")
+    for name in ["quiz-1.svg", "key-1.svg"] {
+      expect footer_of(saved("week1/{name}")) == "Quiz 7 · 4 questions · mixed grades"
+    }
   })
 }
 
@@ -286,7 +279,7 @@ test "a folder is in the way, and the old quiz stays whole" with scenarios {
   with_tool(() => {
     if each(false, true) { expect run_command("week1 -s 1 -n 4").exit_code == 0 }
     write_file("week1/quiz-2.svg/notes.txt", "Bring the clay.\n")
-    expect_refused("-s 7", "quiz-2.svg")
+    expect_refused("week1", "-s 7", "quiz-2.svg")
   })
 }
 
@@ -296,7 +289,7 @@ test "a link is in the way, wherever it points" with scenarios {
     expect run_command("week2 -s 2 -n 1").exit_code == 0
     targets: List<Path> = ["quiz-1.svg", "../week2/quiz-1.svg", "../week2", "gone", "quiz-2.svg"]
     make_link(targets[each(0..5)], "week1/quiz-2.svg")
-    expect_refused("-s 7", "quiz-2.svg")
+    expect_refused("week1", "-s 7", "quiz-2.svg")
   })
 }
 
@@ -306,9 +299,9 @@ test "the first thing in the way is named, by page number and with the quiz befo
     write_file("week1/key-9.svg", "")
     write_file("week1/key-10.svg", drawing)
     write_file("week1/quiz-10.svg", drawing)
-    expect_refused("-s 7 -n 40", "key-9.svg")
+    expect_refused("week1", "-s 7 -n 40", "key-9.svg")
     remove_file("week1/key-9.svg")
-    expect_refused("-s 7 -n 40", "quiz-10.svg")
+    expect_refused("week1", "-s 7 -n 40", "quiz-10.svg")
   })
 }
 
@@ -317,20 +310,20 @@ test "a file that can't be read stops a run while the old quiz is whole" with sc
     expect run_command("week1 -s 1 -n 1").exit_code == 0
     write_file("week1/quiz-2.svg", drawing)
     main_host().run_function(() => { expect file_details.chmod("week1/quiz-2.svg", 0) succeeds })
-    expect_refused("-s 2 -n 5", "quiz-2.svg")
+    expect_refused("week1", "-s 2 -n 5", "quiz-2.svg")
 
     // A shorter quiz doesn't need the name, but can't tell that it's no page of the old one.
-    before = snapshot()
+    before = snapshot("week1")
     failed = run_command("week1 -s 2 -n 1")
     expect failed.exit_code == 1 and failed.stderr.contains("quiz-2.svg\": access is denied")
-    expect snapshot() == before
+    expect snapshot("week1") == before
   })
 }
 
 test "the longest quiz is refused at once if its last page's name is taken" with scenarios {
   with_tool(() => {
     write_file("week1/key-2305843009213693952.svg", drawing)
-    expect_refused("-n {Int.max_value()}", "key-2305843009213693952.svg")
+    expect_refused("week1", "-n {Int.max_value()}", "key-2305843009213693952.svg")
   })
 }
 
@@ -363,11 +356,11 @@ test "a run replaces the old quiz or changes nothing, and never touches anything
     needed = names[..2 * new_pages]
     options = "-s 2 -n {4 * new_pages - 3}"
     if needed.first_where(name => mine.has(name)) is some(first) {
-      expect_refused(options, first)
+      expect_refused("week1", options, first)
     } else {
-      kept = snapshot().filter(((name, _, _)) => mine.has(name.cut('/').0))
+      kept = snapshot("week1").filter(((name, _, _)) => mine.has(name.cut('/').0))
       expect run_command("week1 {options}").exit_code == 0
-      expect snapshot().filter(((name, _, _)) => not needed.has(name)) == kept
+      expect snapshot("week1").filter(((name, _, _)) => not needed.has(name)) == kept
       expect needed.all(
         name => read_file("week1/{name}") is some(page) and page.contains("Quiz 2 ")
       )
@@ -380,10 +373,10 @@ test "a name in another case is in the way just if the disk ignores case" with s
     ignores_case = each(true, false)
     main_host().edit_disk(disk => { disk.ignores_case = ignores_case })
     expect run_command("week1 -s 1 -n 1").exit_code == 0
-    contents = each("mine", read_file("week1/quiz-1.svg") else panic("it was saved"))
+    contents = each("mine", saved("week1/quiz-1.svg"))
     write_file("week1/Quiz-2.SVG", contents)
     if ignores_case {
-      expect_refused("-s 2 -n 5", "quiz-2.svg")
+      expect_refused("week1", "-s 2 -n 5", "quiz-2.svg")
     } else {
       expect run_command("week1 -s 2 -n 5").exit_code == 0
     }
@@ -415,27 +408,6 @@ test "a drawing that's saved while a run is under way isn't overwritten" with sc
   })
 }
 
-// Returns what's between a page's last row and its number, with the lines joined.
-fn footer_of(page: Str) -> Text {
-  below_rows = page.split_text("</g>").last() else panic("a page has rows")
-  texts = words_in(below_rows)
-  texts[..texts.size - 1].join(" ")
-}
-
-// Returns the name and the text of each file in the folder.
-fn pages_in(folder: Path) -> List<(Text, Text)> {
-  main_host().run_function(() => {
-    io.list_names(folder).map(name => (name, io.read_text("{folder}/{name}"))) catch _ {
-      panic("pages can be read")
-    }
-  })
-}
-
-fn expect_quiz(options: Str, answers: Str, files: Int, footer: Str) {
-  expect run_command("week1 {options}") == CommandResult { stdout: "{answers}\n" }
-  expect pages_in("week1").map(((_, page)) => footer_of(page)) == List.filled(files, "{footer}")
-}
-
 test "every footer names the solids that were asked for, once each and in the order of --help"
     with scenarios {
   with_tool(() => {
@@ -450,13 +422,17 @@ test "every footer names the solids that were asked for, once each and in the or
       7. C  rectangle (cube, hard)
       8. A  isosceles triangle (cube, hard)
       """
-    expect_quiz("-s 7 --solid cube", cubes, 4, "Quiz 7 · 8 questions · mixed grades · solids: cube")
+    expect_quiz("week1", "-s 7 --solid cube", cubes, 4)
+    expect footers_in("week1") == Set.of(["Quiz 7 · 8 questions · mixed grades · solids: cube"])
+
     expect_quiz(
+      "week1",
       "-s 7 -n 1 --grade hard --solid square-pyramid --solid cube --solid box --solid cube",
       "Quiz 7\n1. A  scalene triangle (cube, hard)",
       2,
-      "Quiz 7 · 1 question · hard · solids: cube, box, square-pyramid",
     )
+    expect footers_in("week1")
+      == Set.of(["Quiz 7 · 1 question · hard · solids: cube, box, square-pyramid"])
   })
 }
 
@@ -472,7 +448,8 @@ test "a footer with twelve solids and the longest seed isn't shortened" with sce
       4. B  hexagon (pentagonal pyramid, hard)
       """
     footer = "Quiz -9223372036854775808 · 4 questions · mixed grades · solids: {solids}"
-    expect_quiz("--seed=-9223372036854775808 -n 4 {options}", answers, 2, footer)
+    expect_quiz("week1", "--seed=-9223372036854775808 -n 4 {options}", answers, 2)
+    expect footers_in("week1") == Set.of([footer])
   })
 }
 
@@ -507,7 +484,7 @@ test "any page's footer is enough to make the same quiz and key again" (
     first = run_command(command)
     expect first.exit_code == 0
 
-    for footer in Set.of(pages_in("first").map(((_, page)) => footer_of(page))) {
+    for footer in footers_in("first") {
       expect run_command("again {options_from(footer)}") == first
       expect pages_in("again") == pages_in("first")
     }
@@ -521,8 +498,6 @@ test "asking for every solid gives the same pages and footer as asking for none"
     expect pages_in("all") == pages_in("none")
   })
 }
-
-fn names_in(folder: Path) -> List<Text> { pages_in(folder).map(((name, _)) => name) }
 
 test "four versions have a quiz, a key and a printed letter each, and one version replaces them"
     with scenarios {
@@ -549,12 +524,18 @@ test "four versions have a quiz, a key and a printed letter each, and one versio
   })
 }
 
-test "a quiz leaves no page of the one before, whatever versions they have" with scenarios {
+test "a quiz leaves no page of the one before, whatever versions or titles they have"
+    with scenarios {
   with_tool(() => {
-    (before, after) = (each(1, 2, 4), each(1, 2, 3))
-    expect run_command("week1 -s 1 -n 5 --versions {before}").exit_code == 0
-    expect run_command("week1 -s 2 -n 1 --versions {after}").exit_code == 0
-    expect run_command("fresh -s 2 -n 1 --versions {after}").exit_code == 0
+    (before, after) = if each(true, false) {
+      ("--versions {each(1, 2, 4)}", "--versions {each(1, 2, 3)}")
+    } else {
+      (each("", "--title A"), each("", "--title A", "--title B"))
+    }
+
+    expect run_command("week1 -s 1 -n 5 {before}").exit_code == 0
+    expect run_command("week1 -s 2 -n 1 {after}").exit_code == 0
+    expect run_command("fresh -s 2 -n 1 {after}").exit_code == 0
     expect pages_in("week1") == pages_in("fresh")
   })
 }
@@ -562,7 +543,7 @@ test "a quiz leaves no page of the one before, whatever versions they have" with
 test "a page that's renamed is kept, unless its new name has v1 to v4" with scenarios {
   with_tool(() => {
     expect run_command("out -s 1 -n 1").exit_code == 0
-    page = read_file("out/quiz-1.svg") else panic("it was saved")
+    page = saved("out/quiz-1.svg")
     endings = ["v0-1", "v5-1", "v02-1", "v+2-1", "2-1", "vv2-1", "v2-0", "v2-01", "v2", "v2-1-1"]
     names = endings.map(ending => "quiz-{ending}.svg") + ["my-quiz-1.svg", "key-v2-1.svg.bak"]
     for name in names { write_file("out/{name}", page) }
@@ -580,7 +561,7 @@ test "the first thing in the way is named by version, and only names that are ne
     unneeded = ["quiz-1.svg", "quiz-v1-3.svg", "quiz-v3-1.svg"]
     for name in in_the_way[..] + unneeded { write_file("week1/{name}", drawing) }
     for name in in_the_way {
-      expect_refused("-s 7 -n 5 --versions 2", name)
+      expect_refused("week1", "-s 7 -n 5 --versions 2", name)
       remove_file("week1/{name}")
     }
 
@@ -600,13 +581,13 @@ test "what's in the way is named before an unreadable file, which still stops th
     unneeded = each("quiz-1.svg", "key-v1-2.svg", "key-v3-1.svg")
     for name in [unneeded, "key-v2-1.svg"] { write_file("week1/{name}", drawing) }
     main_host().run_function(() => { expect file_details.chmod("week1/{unneeded}", 0) succeeds })
-    expect_refused("-s 7 -n 1 --versions 2", "key-v2-1.svg")
+    expect_refused("week1", "-s 7 -n 1 --versions 2", "key-v2-1.svg")
 
     remove_file("week1/key-v2-1.svg")
-    before = snapshot()
+    before = snapshot("week1")
     failed = run_command("week1 -s 7 -n 1 --versions 2")
     expect failed.exit_code == 1 and failed.stderr.contains("{unneeded}\": access is denied")
-    expect snapshot() == before
+    expect snapshot("week1") == before
   })
 }
 
@@ -614,7 +595,7 @@ test "a version's name in another case is in the way if the disk ignores case" w
   with_tool(() => {
     main_host().edit_disk(disk => { disk.ignores_case = true })
     write_file("week1/Key-V2-1.svg", drawing)
-    expect_refused("-s 7 -n 1 --versions 2", "key-v2-1.svg")
+    expect_refused("week1", "-s 7 -n 1 --versions 2", "key-v2-1.svg")
   })
 }
 
@@ -625,32 +606,6 @@ test "a page's answers aren't printed until it's saved in every version" with sc
     whole = run_command("whole -s 1 -n 5 --versions 2")
     expect failed.exit_code == 1 and failed.stdout.lines() == whole.stdout.lines()[..1 + 4]
   })
-}
-
-test "whatever stops a save with versions, the folder's pages are all of one quiz" with scenarios {
-  with_tool(() => {
-    expect run_command("out -s 1 -n 1 --versions 3").exit_code == 0
-    simulate(() => { _ = run_command("out -s 2 -n 1 --versions 2") })
-    footers = ["quiz", "key"]
-      .flat_map(kind => {
-        ["v1", "v2", "v3"].filter_map(version => read_file("out/{kind}-{version}-1.svg"))
-      })
-      .map(page => footer_of(page))
-
-    expect ["Quiz 1 ", "Quiz 2 "].any(quiz => footers.all(footer => footer.starts_with(quiz)))
-  })
-}
-
-test "two runs at once leave one whole quiz, even if only one has versions" with scenarios {
-  with_tool(() => check_concurrent("out -s 1 -n 1 --versions 2", "out -s 2 -n 1"))
-}
-
-fn mark_class(options: Str, file: [u8]) -> CommandResult {
-  write_file("week1/class.csv", file)
-  before = snapshot()
-  ran = run_command("--mark week1/class.csv {options}")
-  expect snapshot() == before
-  ran
 }
 
 test "a class is marked over all its versions" with scenarios {
@@ -686,7 +641,7 @@ test "a class is marked over all its versions" with scenarios {
       silhouette: 2 of 11
       front silhouette: 1 of 15
       """
-    expect mark_class("-s 7 -n 5 --versions 3", class + "\n")
+    expect mark_class("week1", "-s 7 -n 5 --versions 3", class + "\n")
       == CommandResult { stdout: expected + "\n" }
   })
 }
@@ -707,7 +662,7 @@ test "an untidy file is marked, under the quiz's grade and solids" with scenario
       Mistakes
       own face: 1 of 2
       """
-    expect mark_class("-s 12 -n 3 --grade hard --solid cube", class)
+    expect mark_class("week1", "-s 12 -n 3 --grade hard --solid cube", class)
       == CommandResult { stdout: expected + "\n" }
   })
 }
@@ -716,7 +671,7 @@ test "a class with no mistakes still has every heading" with scenarios {
   with_tool(() => {
     stdout =
       "Quiz 7 · 1 question · mixed grades\nStudents\nAnn: 1 of 1\nQuestions\nQ1: 1 of 1\nMistakes\n"
-    expect mark_class("-s 7 -n 1 --versions 2", "Ann,2,B") == CommandResult { stdout }
+    expect mark_class("week1", "-s 7 -n 1 --versions 2", "Ann,2,B") == CommandResult { stdout }
   })
 }
 
@@ -734,14 +689,14 @@ test "a bad line or a file with no students gets no report" with scenarios {
       ("\n", "the file has no students"),
     )
 
-    expect mark_class("-s 7 -n 4 --versions 2", class)
+    expect mark_class("week1", "-s 7 -n 4 --versions 2", class)
       == CommandResult { exit_code: 1, stderr: "slice: {message}\n" }
   })
 }
 
 test "a short line is refused at once, however long the quiz is" with scenarios {
   with_tool(() => {
-    expect mark_class("-s 7 -n {Int.max_value()}", "Ann,1,A").exit_code == 1
+    expect mark_class("week1", "-s 7 -n {Int.max_value()}", "Ann,1,A").exit_code == 1
   })
 }
 
@@ -759,7 +714,7 @@ test "a file to mark that can't be read is named" with scenarios {
 test "marking needs a seed and no folder, and making a quiz still needs a folder" with scenarios {
   with_tool(() => {
     for (options, word) in [("-n 4", "seed"), ("week1 -s 7 -n 4", "FOLDER")] {
-      refused = mark_class(options, "Seat 1,1,ABAC\n")
+      refused = mark_class("week1", options, "Seat 1,1,ABAC\n")
       expect refused.exit_code == 2 and refused.stdout == "" and refused.stderr.contains(word)
     }
 
@@ -771,10 +726,8 @@ test "marking needs a seed and no folder, and making a quiz still needs a folder
 fn title_option(title: Str) -> Text { shlex.join(["--title", title]) }
 
 // `shown` is the title as an SVG file spells it.
-fn expect_titled(options: Str, answers: Str, files: Int, shown: Str) {
-  expect run_command("week1 {options}") == CommandResult { stdout: "{answers}\n" }
-  expect pages_in("week1").size == files
-  for (name, page) in pages_in("week1") {
+fn expect_title_on_pages(folder: Path, shown: Str) {
+  for (name, page) in pages_in(folder) {
     words = if name.starts_with("key") { "{shown}: Key" } else { "{shown}" }
     expect words_in(page)[0] == words and page.contains("<title>{words}</title>")
   }
@@ -791,7 +744,8 @@ test "a title heads the answers and every page, and each titled quiz replaces th
       3. A  trapezoid (square frustum, medium)
       4. C  trapezoid (rectangular prism, hard)
       """
-    expect_titled("-s 7 -n 4 --title 'Period 3'", period, 2, "Period 3")
+    expect_quiz("week1", "-s 7 -n 4 --title 'Period 3'", period, 2)
+    expect_title_on_pages("week1", "Period 3")
 
     prisms = """
       Prisms & pyramids: "tilt" < 90°
@@ -802,12 +756,9 @@ test "a title heads the answers and every page, and each titled quiz replaces th
       4. D A  rectangle (rectangular prism, medium)
       5. C A  hexagon (cube, hard)
       """
-    expect_titled(
-      `-s 7 -n 5 --versions 2 --title '  Prisms & pyramids: "tilt" < 90°  '`,
-      prisms,
-      8,
-      "Prisms &amp; pyramids: &quot;tilt&quot; &lt; 90°",
-    )
+    options = `-s 7 -n 5 --versions 2 --title '  Prisms & pyramids: "tilt" < 90°  '`
+    expect_quiz("week1", options, prisms, 8)
+    expect_title_on_pages("week1", "Prisms &amp; pyramids: &quot;tilt&quot; &lt; 90°")
 
     longest = "Géométrie 3e : sections planes du cube 1"
     cubes = """
@@ -817,14 +768,15 @@ test "a title heads the answers and every page, and each titled quiz replaces th
       2. D  rectangle (cube, hard)
       3. B  trapezoid (cube, hard)
       """
-    expect_titled("-s 12 -n 3 --grade hard --solid cube --title ' {longest} '", cubes, 2, longest)
+    expect_quiz("week1", "-s 12 -n 3 --grade hard --solid cube --title ' {longest} '", cubes, 2)
+    expect_title_on_pages("week1", longest)
   })
 }
 
 test "a wrong title is refused with its reason, and changes nothing" with scenarios {
   with_tool(() => {
     expect run_command("week1 -s 1 -n 1").exit_code == 0
-    before = snapshot()
+    before = snapshot("week1")
     for (title, reason) in [
       ("Géométrie 3e : sections planes du cube 10", "has more than 40 characters"),
       ("   ", "is blank"),
@@ -837,7 +789,7 @@ test "a wrong title is refused with its reason, and changes nothing" with scenar
       }
     }
 
-    expect snapshot() == before
+    expect snapshot("week1") == before
   })
 }
 
@@ -848,8 +800,8 @@ test "a title changes no answer, file name or mark, even if it looks like an opt
     titled = "{options} {title_option(title)}"
     expect run_command("own {titled}").stdout == "{title}\n{run_command("plain {options}").stdout}"
     expect names_in("own") == names_in("plain")
-    expect mark_class(titled, "Ann,2,A").stdout
-      == "{title}\n{mark_class(options, "Ann,2,A").stdout}"
+    expect mark_class("week1", titled, "Ann,2,A").stdout
+      == "{title}\n{mark_class("week1", options, "Ann,2,A").stdout}"
   })
 }
 
@@ -869,21 +821,11 @@ test "a report begins with the title, and a refused file prints none" with scena
       foreshortened: 1 of 5
       """
     options = "-s 7 -n 3 --versions 2 --title 'Period 3'"
-    expect mark_class(options, "Seat 2,1,ABC\nseat 2,2,A-B\n")
+    expect mark_class("week1", options, "Seat 2,1,ABC\nseat 2,2,A-B\n")
       == CommandResult { stdout: expected + "\n" }
 
-    expect mark_class(options, "\n")
+    expect mark_class("week1", options, "\n")
       == CommandResult { exit_code: 1, stderr: "slice: the file has no students\n" }
-  })
-}
-
-test "a quiz leaves no page of the one before, whatever titles they have" with scenarios {
-  with_tool(() => {
-    (before, after) = (each("", "--title A"), each("", "--title A", "--title B"))
-    expect run_command("week1 -s 1 -n 5 {before}").exit_code == 0
-    expect run_command("week1 -s 2 -n 1 {after}").exit_code == 0
-    expect run_command("fresh -s 2 -n 1 {after}").exit_code == 0
-    expect pages_in("week1") == pages_in("fresh")
   })
 }
 
@@ -893,7 +835,7 @@ test "a drawing isn't taken for a page because it has the quiz's title" with sce
     write_file("week1/quiz-2.svg", drawing)
     expect run_command("week1 {options} -n 1").exit_code == 0
     expect read_file("week1/quiz-2.svg") == drawing
-    expect_refused("{options} -n 5", "quiz-2.svg")
+    expect_refused("week1", "{options} -n 5", "quiz-2.svg")
   })
 }
 
@@ -904,19 +846,15 @@ test "a file that isn't a drawing is left alone, even if it quotes a titled page
     write_file("week1/quiz-2.svg", quote)
     expect run_command("week1 -s 2 -n 1").exit_code == 0
     expect read_file("week1/quiz-2.svg") == quote
-    expect_refused("-s 2 -n 5", "quiz-2.svg")
+    expect_refused("week1", "-s 2 -n 5", "quiz-2.svg")
   })
-}
-
-test "two runs at once leave one whole quiz, even if they have different titles" with scenarios {
-  with_tool(() => check_concurrent("out -s 1 -n 1 --title A", "out -s 2 -n 1 --title B"))
 }
 
 test "a drawing isn't taken for a page because its title begins like a page's" with scenarios {
   with_tool(() => {
     cones = "<svg xmlns='http://www.w3.org/2000/svg'><title>What the Slice Shows Us About Cones</title><circle r='9'/></svg>\n"
     for name in ["quiz-1.svg", "quiz-9.svg"] { write_file("week1/{name}", cones) }
-    expect_refused("-s 1 -n 4", "quiz-1.svg")
+    expect_refused("week1", "-s 1 -n 4", "quiz-1.svg")
   })
 }
 
@@ -931,14 +869,14 @@ test "a poster with pages pasted inside it, or a text that quotes one, is left a
     write_file("week1/key-2.svg", contents)
     expect run_command("week1 -s 7 -n 4").exit_code == 0
     expect read_file("week1/key-2.svg") == contents
-    expect_refused("-s 7 -n 5", "key-2.svg")
+    expect_refused("week1", "-s 7 -n 5", "key-2.svg")
   })
 }
 
 test "an old key is removed even if its title has gained an attribute" with scenarios {
   with_tool(() => {
     expect run_command("week1 -s 1 -n 8").exit_code == 0
-    key = read_file("week1/key-2.svg") else panic("it was saved")
+    key = saved("week1/key-2.svg")
     write_file("week1/key-2.svg", key.replace("<title>", `<title id="t1">`))
     expect run_command("week1 -s 2 -n 4").exit_code == 0
     expect names_in("week1") == ["key-1.svg", "quiz-1.svg"]
@@ -977,7 +915,7 @@ test "however near to a page a file is, a run removes or replaces it just if it 
     for at, other in others { write_file("week1/key-{at + 2}.svg", other.file()) }
     write_file("week1/quiz-1.svg", needed.file())
     if not needed.is_page() {
-      expect_refused("-s 7 -n 1", "quiz-1.svg")
+      expect_refused("week1", "-s 7 -n 1", "quiz-1.svg")
       remove_file("week1/quiz-1.svg")
     }
 
@@ -995,7 +933,8 @@ test "two students on one line are refused" with scenarios {
     stderr =
       "slice: line 2: it may hold two students, since the name has a version between commas\n"
     class = "Seat 1,1,ABC\nSeat 2,1,DDDSeat 3,2,BDB\nSeat 4,2,A-B\n"
-    expect mark_class("-s 7 -n 3 --versions 2", class) == CommandResult { exit_code: 1, stderr }
+    expect mark_class("week1", "-s 7 -n 3 --versions 2", class)
+      == CommandResult { exit_code: 1, stderr }
   })
 }
 
@@ -1016,7 +955,8 @@ test "other names with commas and numbers are marked, and so is one with a tab" 
       extra face: 1 of 2
       foreshortened: 3 of 8
       """
-    expect mark_class("-s 7 -n 3 --versions 2", class) == CommandResult { stdout: expected + "\n" }
+    expect mark_class("week1", "-s 7 -n 3 --versions 2", class)
+      == CommandResult { stdout: expected + "\n" }
   })
 }
 
@@ -1089,7 +1029,7 @@ test "a folder's path can end in a slash or a dot" with scenarios {
 test "a name with an escape code is refused, and the code isn't printed" with scenarios {
   with_tool(() => {
     stderr = "slice: line 3: the name has a control character, or another that can't be printed\n"
-    expect mark_class("-s 7 -n 3", "Seat 1,1,ABC\n\nSeat 2: 3 of 3\u{1b}[8m,1,DDD\n")
+    expect mark_class("week1", "-s 7 -n 3", "Seat 1,1,ABC\n\nSeat 2: 3 of 3\u{1b}[8m,1,DDD\n")
       == CommandResult { exit_code: 1, stderr }
   })
 }
@@ -1102,7 +1042,7 @@ fn commands_terminal(character: Char) -> Bool {
 }
 
 fn expect_nothing_commands_terminal(class: Str) {
-  ran = mark_class("-s 7 -n 1", class)
+  ran = mark_class("week1", "-s 7 -n 1", class)
   expect not (ran.stdout + ran.stderr).char_list().any(character => commands_terminal(character))
 }
 
