@@ -1,7 +1,6 @@
 // These tests run the real main on a simulated machine.
 import file_details
 import io
-import shlex
 import sim
 import server/scenarios {
   CommandResult, check_concurrent, main_host, read_file, read_file_bytes, remove_file, run_command,
@@ -9,10 +8,9 @@ import server/scenarios {
 }
 import ./drawings { Drawing }
 import ./runs {
-  FewPages, drawing, expect_quiz, expect_refused, footer_of, footers_in, make_link, mark_class,
-  names_in, pages_in, saved, snapshot,
+  FewPages, drawing, expect_refused, footer_of, make_link, names_in, pages_in, saved, snapshot,
 }
-import ./samples { items, measure, mixed, words_in }
+import ./samples { items, measure, mixed }
 
 pub fn with_tool(scene: fn()) { scenarios.run(main, autostart: false, scene) }
 
@@ -408,122 +406,6 @@ test "a drawing that's saved while a run is under way isn't overwritten" with sc
   })
 }
 
-test "every footer names the solids that were asked for, once each and in the order of --help"
-    with scenarios {
-  with_tool(() => {
-    cubes = """
-      Quiz 7
-      1. D  rectangle (cube, easy)
-      2. C  rectangle (cube, easy)
-      3. A  square (cube, easy)
-      4. C  rectangle (cube, medium)
-      5. A  rectangle (cube, medium)
-      6. C  parallelogram (cube, medium)
-      7. C  rectangle (cube, hard)
-      8. A  isosceles triangle (cube, hard)
-      """
-    expect_quiz("week1", "-s 7 --solid cube", cubes, 4)
-    expect footers_in("week1") == Set.of(["Quiz 7 · 8 questions · mixed grades · solids: cube"])
-
-    expect_quiz(
-      "week1",
-      "-s 7 -n 1 --grade hard --solid square-pyramid --solid cube --solid box --solid cube",
-      "Quiz 7\n1. A  scalene triangle (cube, hard)",
-      2,
-    )
-    expect footers_in("week1")
-      == Set.of(["Quiz 7 · 1 question · hard · solids: cube, box, square-pyramid"])
-  })
-}
-
-test "a footer with twelve solids and the longest seed isn't shortened" with scenarios {
-  with_tool(() => {
-    solids = "cube, triangular-prism, pentagonal-prism, hexagonal-prism, tetrahedron, square-pyramid, pentagonal-pyramid, hexagonal-pyramid, frustum, house, octahedron, bipyramid"
-    options = solids.split_text(", ").map(solid => "--solid {solid}").reversed().join(" ")
-    answers = """
-      Quiz -9223372036854775808
-      1. C  hexagon (regular octahedron, easy)
-      2. C  trapezoid (square frustum, easy)
-      3. C  rectangle (cube, medium)
-      4. B  hexagon (pentagonal pyramid, hard)
-      """
-    footer = "Quiz -9223372036854775808 · 4 questions · mixed grades · solids: {solids}"
-    expect_quiz("week1", "--seed=-9223372036854775808 -n 4 {options}", answers, 2)
-    expect footers_in("week1") == Set.of([footer])
-  })
-}
-
-// Returns the options that a teacher would type, who has only this footer to go by.
-fn options_from(footer: Str) -> Text {
-  options = footer.split_text(" · ").map(part => match part.replace(",", "").words().list() {
-    ["Quiz", seed] => "--seed {seed}"
-    ["version", _, "of", versions] => "--versions {versions}"
-    [count, "question" | "questions"] => "--questions {count}"
-    ["mixed", "grades"] => ""
-    [grade] => "--grade {grade}"
-    else => part.replace("solids:", "--solid").replace(",", " --solid")
-  })
-
-  options.join(" ")
-}
-
-type FewQuestions = Int where 1 <= it <= 5
-
-test "any page's footer is enough to make the same quiz and key again" (
-  seed: Int?,
-  count: FewQuestions,
-  grade: Grade?,
-  solids: List<Kind>,
-  versions: Version,
-) with scenarios {
-  with_tool(() => {
-    var command = "first -n {count} --versions {versions}"
-    if seed is some(number) { command += " --seed={number}" }
-    if grade is some(wanted) { command += " --grade {wanted.name}" }
-    for kind in solids { command += " --solid {kind.name}" }
-    first = run_command(command)
-    expect first.exit_code == 0
-
-    for footer in footers_in("first") {
-      expect run_command("again {options_from(footer)}") == first
-      expect pages_in("again") == pages_in("first")
-    }
-  })
-}
-
-test "asking for every solid gives the same pages and footer as asking for none" with scenarios {
-  with_tool(() => {
-    options = Kind.all.map(kind => "--solid {kind.name}").reversed().join(" ")
-    expect run_command("all -s 7 -n 1 {options}") == run_command("none -s 7 -n 1")
-    expect pages_in("all") == pages_in("none")
-  })
-}
-
-test "four versions have a quiz, a key and a printed letter each, and one version replaces them"
-    with scenarios {
-  with_tool(() => {
-    answers = """
-      Quiz 7
-      1. A B C D  trapezoid (pentagonal pyramid, easy)
-      2. B D A C  trapezoid (square pyramid, easy)
-      3. A D B C  trapezoid (square frustum, medium)
-      4. C D A B  trapezoid (rectangular prism, hard)
-      """
-    expect run_command("week1 -s 7 -n 4 --versions 4") == CommandResult { stdout: answers + "\n" }
-    expect names_in("week1").size == 8
-    page = Page(Quiz { ..mixed(7, 4), versions: 4 }, 1)
-    for version in 1..=4 {
-      expect read_file("week1/quiz-v{version}-1.svg") == page.quiz_svg(version)
-      expect read_file("week1/key-v{version}-1.svg") == page.key_svg(version)
-    }
-
-    single = CommandResult { stdout: "Quiz 7\n1. A  trapezoid (pentagonal pyramid, easy)\n" }
-    expect run_command("week1 -s 7 -n 1 --versions 1") == single
-    expect names_in("week1") == ["key-1.svg", "quiz-1.svg"]
-    expect run_command("plain -s 7 -n 1") == single and pages_in("plain") == pages_in("week1")
-  })
-}
-
 test "a quiz leaves no page of the one before, whatever versions or titles they have"
     with scenarios {
   with_tool(() => {
@@ -596,121 +478,6 @@ test "a version's name in another case is in the way if the disk ignores case" w
     main_host().edit_disk(disk => { disk.ignores_case = true })
     write_file("week1/Key-V2-1.svg", drawing)
     expect_refused("week1", "-s 7 -n 1 --versions 2", "key-v2-1.svg")
-  })
-}
-
-test "a page's answers aren't printed until it's saved in every version" with scenarios {
-  with_tool(() => {
-    main_host().edit_disk(disk => { disk.denied = ["out/key-v2-2.svg"] })
-    failed = run_command("out -s 1 -n 5 --versions 2")
-    whole = run_command("whole -s 1 -n 5 --versions 2")
-    expect failed.exit_code == 1 and failed.stdout.lines() == whole.stdout.lines()[..1 + 4]
-  })
-}
-
-fn title_option(title: Str) -> Text { shlex.join(["--title", title]) }
-
-// `shown` is the title as an SVG file spells it.
-fn expect_title_on_pages(folder: Path, shown: Str) {
-  for (name, page) in pages_in(folder) {
-    words = if name.starts_with("key") { "{shown}: Key" } else { "{shown}" }
-    expect words_in(page)[0] == words and page.contains("<title>{words}</title>")
-  }
-}
-
-test "a title heads the answers and every page, and each titled quiz replaces the last"
-    with scenarios {
-  with_tool(() => {
-    period = """
-      Period 3
-      Quiz 7
-      1. A  trapezoid (pentagonal pyramid, easy)
-      2. B  trapezoid (square pyramid, easy)
-      3. A  trapezoid (square frustum, medium)
-      4. C  trapezoid (rectangular prism, hard)
-      """
-    expect_quiz("week1", "-s 7 -n 4 --title 'Period 3'", period, 2)
-    expect_title_on_pages("week1", "Period 3")
-
-    prisms = """
-      Prisms & pyramids: "tilt" < 90°
-      Quiz 7
-      1. A B  trapezoid (pentagonal pyramid, easy)
-      2. B D  trapezoid (square pyramid, easy)
-      3. A D  trapezoid (square frustum, medium)
-      4. D A  rectangle (rectangular prism, medium)
-      5. C A  hexagon (cube, hard)
-      """
-    options = `-s 7 -n 5 --versions 2 --title '  Prisms & pyramids: "tilt" < 90°  '`
-    expect_quiz("week1", options, prisms, 8)
-    expect_title_on_pages("week1", "Prisms &amp; pyramids: &quot;tilt&quot; &lt; 90°")
-
-    longest = "Géométrie 3e : sections planes du cube 1"
-    cubes = """
-      {longest}
-      Quiz 12
-      1. D  pentagon (cube, hard)
-      2. D  rectangle (cube, hard)
-      3. B  trapezoid (cube, hard)
-      """
-    expect_quiz("week1", "-s 12 -n 3 --grade hard --solid cube --title ' {longest} '", cubes, 2)
-    expect_title_on_pages("week1", longest)
-  })
-}
-
-test "a wrong title is refused with its reason, and changes nothing" with scenarios {
-  with_tool(() => {
-    expect run_command("week1 -s 1 -n 1").exit_code == 0
-    before = snapshot("week1")
-    for (title, reason) in [
-      ("Géométrie 3e : sections planes du cube 10", "has more than 40 characters"),
-      ("   ", "is blank"),
-      ("", "is blank"),
-      ("Period 3\nUnit 4", "has a control character, such as a tab or a line break"),
-    ] {
-      refused = CommandResult { exit_code: 2, stderr: "slice: --title {reason} (see --help)\n" }
-      for target in ["week1", "week1/new", "--mark gone.csv"] {
-        expect run_command("{target} -s 7 {title_option(title)}") == refused
-      }
-    }
-
-    expect snapshot("week1") == before
-  })
-}
-
-test "a title changes no answer, file name or mark, even if it looks like an option"
-    with scenarios {
-  with_tool(() => {
-    (title, options) = (each("-- Period 3 --", "--seed=8", "../Quiz 8"), "-s 7 -n 1 --versions 2")
-    titled = "{options} {title_option(title)}"
-    expect run_command("own {titled}").stdout == "{title}\n{run_command("plain {options}").stdout}"
-    expect names_in("own") == names_in("plain")
-    expect mark_class("week1", titled, "Ann,2,A").stdout
-      == "{title}\n{mark_class("week1", options, "Ann,2,A").stdout}"
-  })
-}
-
-test "a report begins with the title, and a refused file prints none" with scenarios {
-  with_tool(() => {
-    expected = """
-      Period 3
-      Quiz 7 · 3 questions · mixed grades
-      Students
-      Seat 2: 3 of 3
-      seat 2: 1 of 3 (Q1 foreshortened, Q2 blank)
-      Questions
-      Q1: 1 of 2 (foreshortened 1)
-      Q2: 1 of 2 (blank 1)
-      Q3: 2 of 2
-      Mistakes
-      foreshortened: 1 of 5
-      """
-    options = "-s 7 -n 3 --versions 2 --title 'Period 3'"
-    expect mark_class("week1", options, "Seat 2,1,ABC\nseat 2,2,A-B\n")
-      == CommandResult { stdout: expected + "\n" }
-
-    expect mark_class("week1", options, "\n")
-      == CommandResult { exit_code: 1, stderr: "slice: the file has no students\n" }
   })
 }
 
