@@ -10,19 +10,23 @@ pub data Drawing {
 }
 
 // What can come before the outermost element.
-table Preface | source: Str {
-  declaration | "<?xml version='1.0'?>"
-  line_break  | "\r\n"
-  doctype     | "<!DOCTYPE svg PUBLIC '-//W3C//DTD SVG 1.1//EN' 'svg11.dtd'>"
-  entities    | "<!DOCTYPE svg [<!-- it's ] --><!ENTITY t \"]><svg><title>What the Slice Shows</title>\"> ]>"
-  signature   | "<!-- A page made by slice, the maker of cross-section quizzes -->"
-  words       | "A page begins with "
+table Preface    | source: Str {
+  declaration    | "<?xml version='1.0'?>"
+  line_break     | "\r\n"
+  doctype        | "<!DOCTYPE svg PUBLIC '-//W3C//DTD SVG 1.1//EN' 'svg11.dtd'>"
+  entities       | "<!DOCTYPE svg [<!-- it's ] --><!ENTITY t \"]><svg><title>What the Slice Shows</title>\"> ]>"
+  hidden_comment | "<!-- A page made by slice, the maker of cross-section quizzes -->"
+  words          | "A page begins with "
 }
 
 type Root = svg | other(OtherRoot)
 type OtherRoot = html | svgz
 
-type Part = title(Words, Spelling) | signature | filler(Filler) | group(Group, Spelling, List<Part>)
+type Part =
+  | title(Words, Spelling)
+  | hidden_comment
+  | filler(Filler)
+  | group(Group, Spelling, List<Part>)
 
 type Group = g | svg | metadata
 
@@ -76,7 +80,7 @@ type Encoding = utf8 | marked_utf8 | utf16_little | utf16_big
 pub fn Drawing.is_page(self) -> Bool {
   own_title = @parts.first_where(part => part is :title(_, _))
   has_title = own_title is some(:title(words, _)) and words.is_a_page_title
-  @root is :svg and not @prolog.has(:words) and (has_title or @parts.has(:signature))
+  @root is :svg and not @prolog.has(:words) and (has_title or @parts.has(:hidden_comment))
 }
 
 pub fn Drawing.file(self) -> List<u8> {
@@ -96,7 +100,7 @@ fn Drawing.beginning(self) -> Text {
 fn spelled(parts: [Part]) -> Text {
   sources = parts.map(part => match part {
     :title(words, spelling) => spelling.element("title", words.source)
-    :signature => "{Preface.signature.source}"
+    :hidden_comment => "{Preface.hidden_comment.source}"
     :filler(filler) => "{filler.source}"
     :group(group, spelling, inner) => spelling.element(group.name, spelled(inner))
   })

@@ -5,9 +5,10 @@ import system { FileKind }
 import ./catalog { Kind }
 import ./grades { Grade }
 import ./names { polygon_name }
-import ./pages { Page, has_signature, page_count }
+import ./pages { Page, page_count }
 import ./questions { letter }
 import ./quizzes { Count, Item, Quiz }
+import ./recognition { is_page }
 import ./reports { report }
 import ./titles { Title }
 import ./versions { Version }
@@ -26,9 +27,9 @@ claim never uses files except [
 // A run has only one folder that it can change.
 claim before Folder.open_or_create(_) { not Folder.open_or_create called }
 
-// A file is only removed if it's just been read, and has a page's signature.
+// A file is only removed if it's just been read, and is a page.
 claim before Folder.remove(folder, removed, _) {
-  last Folder.read(folder, removed, _) returned contents and has_signature(contents)
+  last Folder.read(folder, removed, _) returned contents and is_page(contents)
 }
 
 // Makes a quiz on the cross-sections of solids. Saves it and its key in FOLDER, and prints its
@@ -124,11 +125,11 @@ fn check_nothing_in_the_way(folder: Folder, quiz: Quiz) uses files.read {
     is_needed = id.is_in(quiz)
     for name in [id.quiz_name(), id.key_name()] {
       found = folder.stat(name) else continue
-      is_page = (listed.has(name) and is_old_page(folder, name, found.kind)) catch e {
+      is_old = (listed.has(name) and is_old_page(folder, name, found.kind)) catch e {
         if is_needed and e.reason is :denied { false } else { fail e }
       }
 
-      if is_needed and not is_page { fail InTheWay { path: folder.name_of(name) } }
+      if is_needed and not is_old { fail InTheWay { path: folder.name_of(name) } }
     }
   }
 }
@@ -146,7 +147,7 @@ fn remove_old_pages(folder: Folder) {
 
 // The name has to be a page's.
 fn is_old_page(folder: Folder, name: Str, kind: FileKind) -> Bool {
-  kind == :file and has_signature(folder.read(name))
+  kind == :file and is_page(folder.read(name))
 }
 
 // What the names of a page's two files say. A quiz with only one version has none in its names.

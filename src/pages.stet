@@ -2,7 +2,6 @@
 import markup
 import vectors { vec2 }
 import ./catalog { Kind }
-import ./documents { Document }
 import ./figures
 import ./flat { Point }
 import ./grades { Grade }
@@ -12,16 +11,12 @@ import ./outlines { Outline }
 import ./planes { Tilt }
 import ./questions { Position, letter }
 import ./quizzes { Item, Quiz }
+import ./recognition { hidden_comment, key_suffix, usual_title }
 import ./svg { Canvas }
 import ./titles { Title }
 import ./versions { Version }
 
 const style: Html = embed "style.html"
-const product = "What the Slice Shows"
-
-// A page with a teacher's title can't be known by its title, so it has this line too. Saved
-// pages keep it, so `has_signature` has to go on knowing these exact words.
-const signature: Html = "<!-- A page made by slice, the maker of cross-section quizzes -->\n"
 
 const rows_per_page = 4
 const header_height = 76
@@ -79,30 +74,7 @@ pub fn Page.key_svg(self, version: Version, title: Title? = none) -> Text uses n
     <text x='8' y='60'>Each solid is pulled apart at its cut. Under each wrong choice is the mistake that leads to it.</text>
     """
   rows = @items.map(item => key_row(item.in_version(version)))
-  @document(version, title, ": Key", header, rows)
-}
-
-// Tells a page of any quiz or key from someone else's file, which may quote a page or have one
-// pasted inside it.
-pub fn has_signature(contents: [u8]) -> Bool {
-  decoded = documents.from_utf16(contents)
-  var drawing = Document.of(decoded?.bytes else contents) else return false
-  if drawing.root != "svg" { return false }
-
-  var is_first_title = true
-  while drawing.next_child() is some(child) {
-    match child {
-      :comment(words) => if words == " A page made by slice, the maker of cross-section quizzes " {
-        return true
-      }
-      :element(name, words) => if name == "title" and is_first_title {
-        if words == product or words == "{product}: Key" { return true }
-        is_first_title = false
-      }
-    }
-  }
-
-  false
+  @document(version, title, key_suffix, header, rows)
 }
 
 fn Page.document(
@@ -124,11 +96,11 @@ fn Page.document(
       """)
   }
 
-  words = "{title?.words else product}{suffix}"
+  words = "{title?.words else usual_title}{suffix}"
   top_line: Html = if title is none {
     "<text class='title' x='8' y='34'>{words}</text>"
   } else {
-    "{signature}{@fitted_title(words)}"
+    "{hidden_comment}\n{@fitted_title(words)}"
   }
 
   document: Html = """

@@ -1,4 +1,4 @@
-import ./drawings { Drawing }
+import ./recognition { is_page }
 import ./samples { items, measure, mixed, words_in }
 
 test "every question is on exactly one page, in order" {
@@ -178,7 +178,7 @@ test "a title heads each version's quiz and key, and is the page's own title" {
     (page.key_svg(version, Title("Period 3")), "Period 3: Key"),
   ] {
     expect words_in(drawn)[0] == words and drawn.contains("<title>{words}</title>")
-    expect not drawn.contains(product)
+    expect not drawn.contains("What the Slice Shows")
   }
 }
 
@@ -197,8 +197,8 @@ test "with any title, a page is known for a page, and nothing else on it changes
     (page.quiz_svg(versions, title), page.quiz_svg(versions)),
     (page.key_svg(versions, title), page.key_svg(versions)),
   ] {
-    expect has_signature(drawn) and without_title(drawn) == without_title(plain)
-    expect drawn.count("<") == plain.count("<") + 1  // That's the signature.
+    expect is_page(drawn) and without_title(drawn) == without_title(plain)
+    expect drawn.count("<") == plain.count("<") + 1  // That's the hidden comment.
   }
 }
 
@@ -206,46 +206,4 @@ test "a title can't add markup" {
   drawn = Page(mixed(7, 1), 1).quiz_svg(1, Title("</title><g>&amp;]]>"))
   escaped = "&lt;/title&gt;&lt;g&gt;&amp;amp;]]&gt;"
   expect words_in(drawn)[0] == escaped and drawn.contains("<title>{escaped}</title>")
-}
-
-test "a file is a page just if its outermost element has a page's title or comment" (
-  drawings: [Drawing; 8],
-) {
-  for drawing in drawings { expect has_signature(drawing.file()) == drawing.is_page() }
-}
-
-test "a page is a page whatever follows" (drawings: [Drawing; 8], rest: List<u8>) {
-  for drawing in drawings {
-    if drawing.is_page() { expect has_signature(drawing.ending_in(rest)) }
-  }
-}
-
-test "no other file becomes a page by being cut short, or by having a page after its end" (
-  drawing: Drawing,
-) {
-  if drawing.is_page() { return }
-  file = drawing.file()
-  for part in 0..200 { expect not has_signature(file[..file.size * part / 200]) }
-  expect not has_signature(concat([file, "<svg><title>What the Slice Shows</title></svg>"]))
-}
-
-test has_signature {
-  "<!DOCTYPE svg [<?note it's > ?>]><svg><title>What the Slice Shows</title></svg>" => true
-  "</g><svg><title>What the Slice Shows</title></svg>"                  => false
-  "<svg><title>What the Slice Shows</title>"                            => true
-  "<svg><title>What the Slice Shows"                                    => false
-  "<svg><title>Poster</title><title>What the Slice Shows</title></svg>" => false
-  "<svg/><title>What the Slice Shows</title>"                           => false
-  "<svg><g><a></g></g><title>What the Slice Shows</title></svg>"        => false
-  "<svg><title>What the Slice Shows&#;&#x110000;&#99999999999999999999;</title></svg>" => false
-}
-
-test "neither deep groups nor words that aren't UTF-8 hide a page's title" {
-  groups = "<g>".repeat(100_000) + "</g>".repeat(100_000)
-  expect has_signature("<svg>{groups}<title>What the Slice Shows</title></svg>")
-  expect has_signature(concat([
-    "<svg><desc>Zo",
-    [0xe9],
-    "</desc><title>What the Slice Shows</title>",
-  ]))
 }
