@@ -1,5 +1,9 @@
 // Reads what's directly in an XML file's outermost element. It only reads as far as it's asked to,
 // so the rest of the file can be damaged or missing. Names are given without their prefixes.
+//
+// We have our own reader because a page has to be known even if it's cut short, damaged further on
+// or not in UTF-8. Stet's xml library had no docs in our toolchain, so we couldn't count on it to
+// read such files.
 
 // `root` is the outermost element's name.
 pub type Document { pub readonly root: [u8], rest: [u8] }

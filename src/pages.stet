@@ -66,7 +66,7 @@ pub fn Page.quiz_svg(self, version: Version, title: Title? = none) -> Text uses 
     <text x='752' y='34' text-anchor='end'>Name ____________________________</text>
     <text x='8' y='60'>A flat sheet passes through each solid. Circle the true shape of the cut. It may be turned, flipped or resized.</text>
     """
-  @document(version, title, "", header, @items.map(item => quiz_row(item.in_version(version))))
+  @laid_out(version, title, "", header, @items.map(item => quiz_row(item.in_version(version))))
 }
 
 pub fn Page.key_svg(self, version: Version, title: Title? = none) -> Text uses nothing {
@@ -74,10 +74,11 @@ pub fn Page.key_svg(self, version: Version, title: Title? = none) -> Text uses n
     <text x='8' y='60'>Each solid is pulled apart at its cut. Under each wrong choice is the mistake that leads to it.</text>
     """
   rows = @items.map(item => key_row(item.in_version(version)))
-  @document(version, title, key_suffix, header, rows)
+  @laid_out(version, title, key_suffix, header, rows)
 }
 
-fn Page.document(
+// Returns the whole SVG file. `suffix` goes after the title.
+fn Page.laid_out(
   self,
   version: Version,
   title: Title?,
@@ -103,7 +104,7 @@ fn Page.document(
     "{hidden_comment}\n{@fitted_title(words)}"
   }
 
-  document: Html = """
+  drawing: Html = """
     <svg xmlns='http://www.w3.org/2000/svg' width='190mm' height='254mm' viewBox='0 0 760 1016'>
     <title>{words}</title>
     {style}<rect width='760' height='1016' fill='white'/>
@@ -113,7 +114,7 @@ fn Page.document(
     {@footer(version)}
     </svg>
     """
-  document.into_text() + "\n"
+  drawing.into_text() + "\n"
 }
 
 fn Page.fitted_title(self, words: Str) -> Html {
