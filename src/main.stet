@@ -2,12 +2,12 @@
 import cli
 import io { Folder }
 import system { FileKind }
+import ./answers { answer_line, heading_lines }
 import ./catalog { Kind }
 import ./grades { Grade }
-import ./names { polygon_name }
+import ./page_names { PageId }
 import ./pages { Page, page_count }
-import ./questions { letter }
-import ./quizzes { Count, Item, Quiz }
+import ./quizzes { Count, Quiz }
 import ./recognition { is_page }
 import ./reports { report }
 import ./titles { Title }
@@ -75,12 +75,6 @@ fn Options.quiz(self) -> Quiz {
   }
 }
 
-fn answer_line(item: Item, versions: Version) -> Text uses nothing {
-  shape = polygon_name(item.question.cut.polygon())
-  letters = List.filled_by(versions, at => letter(item.in_version(at + 1).question.answer))
-  "{item.number}. {letters.join(" ")}  {shape} ({item.kind.title}, {item.grade().name})"
-}
-
 // Something that isn't an old page has a name that the new quiz needs.
 type InTheWay { path: Text }
 
@@ -101,8 +95,7 @@ fn save_quiz(quiz: Quiz, title: Title?, path: Path, edit lines: List<Text>) {
   check_nothing_in_the_way(folder, quiz)
   remove_old_pages(folder)
 
-  if title is some(own) { lines.push(own.words) }
-  lines.push("Quiz {quiz.seed}")
+  lines.append(heading_lines(quiz, title))
   for number in 1..=page_count(quiz) {
     page = Page(quiz, number)
     for version in 1..=quiz.versions {
@@ -148,48 +141,6 @@ fn remove_old_pages(folder: Folder) {
 // The name has to be a page's.
 fn is_old_page(folder: Folder, name: Str, kind: FileKind) -> Bool {
   kind == :file and is_page(folder.read(name))
-}
-
-// What the names of a page's two files say. A quiz with only one version has none in its names.
-data PageId { version: Version?, number: Int }
-
-fn PageId.quiz_name(self) -> Text { "quiz-{@ending()}" }
-fn PageId.key_name(self) -> Text { "key-{@ending()}" }
-
-fn PageId.ending(self) -> Text {
-  if @version is some(version) { "v{version}-{@number}.svg" } else { "{@number}.svg" }
-}
-
-// Returns none unless this is exactly a name that a page is saved under.
-fn PageId.of(name: Str) -> PageId? {
-  claim if result is some(id) {
-    if id.version is some(version) {
-      name == "quiz-v{version}-{id.number}.svg" or name == "key-v{version}-{id.number}.svg"
-    } else {
-      name == "quiz-{id.number}.svg" or name == "key-{id.number}.svg"
-    }
-  }
-
-  id = match name.trim_suffix(".svg").split('-').list() {
-    [_, number] => PageId { version: none, number: try number.to_int() }
-    [_, version, number] => PageId {
-      version: try Version.of(try version.trim_prefix("v").to_int()),
-      number: try number.to_int(),
-    }
-    else => return none
-  }
-
-  if id.number >= 1 and (name == id.quiz_name() or name == id.key_name()) { id } else { none }
-}
-
-fn PageId.is_in(self, quiz: Quiz) -> Bool {
-  has_version = if @version is some(version) {
-    quiz.versions > 1 and version <= quiz.versions
-  } else {
-    quiz.versions == 1
-  }
-
-  has_version and @number <= page_count(quiz)
 }
 
 fn make(quiz: Quiz, title: Title?, folder: Path) -> u8 {

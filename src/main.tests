@@ -1,32 +1,7 @@
 // These tests run the real main on a simulated machine.
-import server/scenarios { CommandResult, run_command }
-import ./samples { items, measure, mixed }
+import server/scenarios { run_command }
 
 pub fn with_tool(scene: fn()) { scenarios.run(main, autostart: false, scene) }
-
-test "a seed always gives the same answers" with scenarios {
-  with_tool(() => {
-    answers = """
-      Quiz 7
-      1. A  trapezoid (pentagonal pyramid, easy)
-      2. B  quadrilateral (square pyramid, medium)
-      3. C  pentagon (square frustum, hard)
-      """
-    expect run_command("out --seed 7 -n 3") == CommandResult { stdout: answers + "\n" }
-  })
-}
-
-test "the printed answers are what's measured on each cut" with scenarios {
-  with_tool(() => {
-    var expected = "Quiz 11\n"
-    for item in items(mixed(11, 39)) {
-      facts = measure(item)
-      expected += "{item.number}. {facts.letter}  {facts.shape} ({item.kind.title}, {facts.grade})\n"
-    }
-
-    expect run_command("out --seed 11 -n 39") == CommandResult { stdout: expected }
-  })
-}
 
 test "without a seed, it prints the one that it chose" with scenarios {
   with_tool(() => {
