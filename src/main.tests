@@ -1,6 +1,7 @@
-// These tests run the real main on a simulated machine.
+// These tests are of the options. The command's other tests are with their subjects.
 import server/scenarios { run_command }
 
+// Lets the scene run the real main on a simulated machine.
 pub fn with_tool(scene: fn()) { scenarios.run(main, autostart: false, scene) }
 
 test "without a seed, it prints the one that it chose" with scenarios {
