@@ -25,7 +25,9 @@ pub fn save_quiz(quiz: Quiz, title: Title?, path: Path, edit lines: List<Text>) 
 
   folder = Folder.open_or_create(path)
   _lock = folder.lock()
-  check_nothing_in_the_way(folder, quiz)
+  listing = Listing.of(folder)
+  check_nothing_in_the_way(folder, listing, quiz)
+  check_other_pages_can_be_read(folder, listing, quiz)
   remove_old_pages(folder)
 
   lines.append(heading_lines(quiz, title))
@@ -41,21 +43,45 @@ pub fn save_quiz(quiz: Quiz, title: Title?, path: Path, edit lines: List<Text>) 
   }
 }
 
-// Fails with the first thing in the way. It then reads the other pages too, so that one that can't
-// be read stops the run while the old quiz is still whole.
-fn check_nothing_in_the_way(folder: Folder, quiz: Quiz) uses files.read {
-  // Some disks ignore case, so only a lookup can say whether Quiz-1.svg has quiz-1.svg's name.
-  listed = Set.of(folder.list_names())
-  ids = Set.of(listed.filter_map(name => PageId.of(name.lower_ascii())))
-  for id in ids.keys().sorted_by(it => (not it.is_in(quiz), it.version else 0, it.number)) {
-    is_needed = id.is_in(quiz)
+// `names` are as the folder spells them. `ids` are the pages that they name in any case of letters,
+// by version and then by number. Some disks ignore case, so only a lookup can say whether
+// Quiz-1.svg has quiz-1.svg's name.
+type Listing { names: Set<Text>, ids: List<PageId> }
+
+fn Listing.of(folder: Folder) -> Listing uses files.read {
+  names = Set.of(folder.list_names())
+  ids = Set.of(names.filter_map(name => PageId.of(name.lower_ascii())))
+  Listing { names, ids: ids.keys().sorted_by(id => (id.version else 0, id.number)) }
+}
+
+// Fails with the first thing that has a name which the quiz needs, and isn't an old page.
+fn check_nothing_in_the_way(folder: Folder, listing: Listing, quiz: Quiz) uses files.read {
+  for id in listing.ids.filter(it => it.is_in(quiz)) {
+    for name in [id.quiz_name(), id.key_name()] {
+      if is_in_the_way(folder, listing, name) { fail InTheWay { path: folder.name_of(name) } }
+    }
+  }
+}
+
+fn is_in_the_way(folder: Folder, listing: Listing, name: Str) -> Bool {
+  found = folder.stat(name) else return false
+  if not listing.names.has(name) { return true }  // It's spelled in another case.
+
+  // A file that we may not read can't be known for a page.
+  is_old_page = holds_page(folder, name, found.kind) catch io.Error { reason: :denied, .. } {
+    false
+  }
+
+  not is_old_page
+}
+
+// A file with a page's name that the quiz doesn't need could be an old page, which would have to
+// go. If it can't be read, this stops the run while the old quiz is still whole.
+fn check_other_pages_can_be_read(folder: Folder, listing: Listing, quiz: Quiz) uses files.read {
+  for id in listing.ids.filter(it => not it.is_in(quiz)) {
     for name in [id.quiz_name(), id.key_name()] {
       found = folder.stat(name) else continue
-      is_old = (listed.has(name) and is_old_page(folder, name, found.kind)) catch e {
-        if is_needed and e.reason is :denied { false } else { fail e }
-      }
-
-      if is_needed and not is_old { fail InTheWay { path: folder.name_of(name) } }
+      if listing.names.has(name) and found.kind == :file { _ = folder.read(name) }
     }
   }
 }
@@ -63,7 +89,7 @@ fn check_nothing_in_the_way(folder: Folder, quiz: Quiz) uses files.read {
 // An earlier quiz's pages would pass for the new one's, so they all go before it's saved.
 fn remove_old_pages(folder: Folder) {
   for entry in folder.list() {
-    if PageId.of(entry.name) is not none and is_old_page(folder, entry.name, entry.stat.kind) {
+    if PageId.of(entry.name) is not none and holds_page(folder, entry.name, entry.stat.kind) {
       folder.remove(entry.name, durable: false)
     }
   }
@@ -71,7 +97,7 @@ fn remove_old_pages(folder: Folder) {
   folder.sync()  // Otherwise a power cut could bring some back.
 }
 
-// The name has to be a page's.
-fn is_old_page(folder: Folder, name: Str, kind: FileKind) -> Bool {
+// This goes by the contents alone, so it's also true of a page that the user has renamed to keep.
+fn holds_page(folder: Folder, name: Str, kind: FileKind) -> Bool {
   kind == :file and is_page(folder.read(name))
 }
