@@ -88,6 +88,10 @@ fn check_other_pages_can_be_read(folder: Folder, listing: Listing, quiz: Quiz) u
 
 // An earlier quiz's pages would pass for the new one's, so they all go before it's saved.
 fn remove_old_pages(folder: Folder) {
+  // The sync comes after every removal. No test would notice if it were lost.
+  claim if succeeds { Folder.sync returned _ }
+  claim before Folder.remove(_, _, _) { Folder.sync never called }
+
   for entry in folder.list() {
     if PageId.of(entry.name) is not none and holds_page(folder, entry.name, entry.stat.kind) {
       folder.remove(entry.name, durable: false)
