@@ -1,8 +1,8 @@
 // Reads a class's answers from a file that has a line such as `Seat 4,2,AB-D` for each student.
 import unicode
+import ./printable { flaw_in }
 import ./questions { Position }
 import ./quizzes { Quiz }
-import ./titles
 import ./versions { Version }
 
 // An answer is the position of the choice that was circled, or none if it's blank.
@@ -93,8 +93,8 @@ spec fn is_safe_to_print(name: Str) -> Bool {
   }
 }
 
-// Some spreadsheets end a line with CR alone. A name can have commas, so if that didn't count, the
-// whole class would pass for one student. Files that were joined have several byte order marks.
+// Some spreadsheets end a line with CR alone. If that didn't count, a good file would be one long
+// line, and be refused. Files that were joined have several byte order marks.
 fn lines_of(file: Str) -> List<Text> {
   plain = file.replace("\u{feff}", "").replace("\r\n", "\n").replace("\r", "\n")
   plain.lines().map(line => "{line}")
@@ -108,12 +108,7 @@ fn read_paper(line: Str, quiz: Quiz) -> Paper {
   (rest, some(letters)) = line.cut_last(',') else fail Problem.missing_field
   (typed, some(digits)) = rest.cut_last(',') else fail Problem.missing_field
   name = unicode.trim(typed)
-  if name.is_blank() { fail Problem.empty_name }
-  if has_version_inside(name) { fail Problem.two_students }
-  if not name.char_list().all(it => it == '\t' or titles.can_have(it)) {
-    fail Problem.unprintable_name
-  }
-
+  check_name(name)
   version = read_version(unicode.trim(digits), quiz.versions)
 
   var answers = List<Position?>()
@@ -124,6 +119,16 @@ fn read_paper(line: Str, quiz: Quiz) -> Paper {
   if answers.size != quiz.count { fail Problem.wrong_count(answers.size, quiz.count) }
   Paper { name, version, answers }
 }
+
+// Fails with what's wrong with a student's name, which has no spaces around it.
+fn check_name(name: Str) {
+  if name.is_blank() { fail Problem.empty_name }
+  if has_version_inside(name) { fail Problem.two_students }
+  if not name.char_list().all(it => name_can_have(it)) { fail Problem.unprintable_name }
+}
+
+// A tab is a control character, but it only leaves a gap in a report.
+fn name_can_have(character: Char) -> Bool { character == '\t' or flaw_in(character) is none }
 
 // If two lines are run together, the first student's version ends up in the second one's name.
 fn has_version_inside(name: Str) -> Bool {

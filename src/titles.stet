@@ -1,6 +1,7 @@
 // A teacher's own title for a quiz. It's only a label, so it's kept apart from the Quiz, where it
 // could reach a question or a mark.
 import unicode
+import ./printable { flaw_in }
 
 const max_characters = 40
 
@@ -21,25 +22,14 @@ pub table Problem | message: LogLine {
 pub fn Title.new(typed: Str) -> Title {
   words = unicode.trim_where(typed, character => unicode.category(character) == :space_separator)
   for character in words.char_list() {
-    if problem_with(character) is some(problem) { fail problem }
+    match flaw_in(character) {
+      some(:control) => fail Problem.control
+      some(:not_text) => fail Problem.not_text
+      none => {}
+    }
   }
 
   if words.char_count() == 0 { fail Problem.blank }
   if words.char_count() > max_characters { fail Problem.too_long }
   Title { words }
-}
-
-pub fn can_have(character: Char) -> Bool { problem_with(character) is none }
-
-fn problem_with(character: Char) -> Problem? {
-  match character {
-    '\u{0}'..='\u{1f}' | '\u{7f}'..='\u{9f}' | '\u{2028}' | '\u{2029}' => :control
-    // These can turn the words after the title backward.
-    '\u{202a}'..='\u{202e}' | '\u{2066}'..='\u{2069}' => :control
-    // XML forbids these.
-    '\u{fffe}' | '\u{ffff}' => :not_text
-    // In an argument, these stand for bytes that aren't UTF-8.
-    '\u{10fe80}'..='\u{10feff}' => :not_text
-    else => none
-  }
 }
