@@ -1,6 +1,6 @@
 import ./flat { rounding }
 import ./names { polygon_name }
-import ./samples { laid_flat }
+import ./samples { built, laid_flat }
 
 // The textbook counts of corners, edges and faces.
 table counts(kind: Kind) -> (Int, Int, Int) {
@@ -15,11 +15,6 @@ table counts(kind: Kind) -> (Int, Int, Int) {
   :house                    => (9, 16, 9)
   :octahedron               => (6, 12, 8)
   :bipyramid                => (5, 9, 6)
-}
-
-fn built(kind: Kind, seed: Int) -> Solid {
-  var rng = random.new(seed)
-  kind.build(edit rng)
 }
 
 test "every solid is closed, and has the right corners, edges and faces" (seed: Int) {
@@ -41,7 +36,7 @@ test "faces look outward, and their corners run counterclockwise" (kind: Kind, s
 }
 
 test "the regular solids have equal edges" {
-  solid = built(each(Kind.cube, Kind.tetrahedron, Kind.octahedron), 1)
+  solid = built(each(Kind.cube, Kind.tetrahedron, Kind.octahedron))
   lengths = solid.faces.flat_map(face => face.edges()).map(((from, to)) => (to - from).length())
   expect lengths.all(length => (length - lengths[0]).abs() < rounding)
 }

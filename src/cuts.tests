@@ -1,13 +1,7 @@
-import random
 import ./catalog { Kind }
 import ./flat { rounding }
 import ./planes { Tilt }
-import ./samples { closest_fit }
-
-fn built(kind: Kind) -> Solid {
-  var rng = random.new(1)
-  kind.build(edit rng)
-}
+import ./samples { built, closest_fit }
 
 fn side_lengths(cut: Cut) -> List<Text> {
   edge = 2.0 / F64(3).sqrt()  // The cube's radius is 1.

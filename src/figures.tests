@@ -1,12 +1,4 @@
-import random
-import ./catalog { Kind }
-import ./planes { Plane }
-import ./quizzes { Quiz }
-
-fn level_cut_of_cube() -> Cut {
-  var rng = random.new(1)
-  Cut(Kind.cube.build(edit rng), Plane(0, 0, 0.1))
-}
+import ./samples { level_cut_of_cube, mixed }
 
 test "a sliced cube shows three hidden edges, and two sides of the cut in front" {
   picture = sliced(level_cut_of_cube(), View(25, 30), vec2(0.0, 0.0), vec2(9.0, 9.0)).into_text()
@@ -26,8 +18,7 @@ test "a cube pulled apart shows two boxes and one cut face" {
 }
 
 test "the lifted piece hides none of the cut" (seed: Int) {
-  quiz = Quiz { seed, count: 3, grade: none, kinds: copy Kind.all }
-  question = quiz.item(seed.floor_mod(3)).question
+  question = mixed(seed, 3).item(seed.floor_mod(3)).question
   lifted = question.view.silhouette(lifted_clear(question.cut, question.view).corners())
   expect not flat.overlap(lifted, question.view.silhouette(question.cut.corners()))
 }

@@ -1,15 +1,10 @@
-import random
-import ./catalog { Kind }
 import ./names { polygon_name }
 import ./outlines { Outline }
 import ./planes { Plane }
-import ./samples { closest_fit, items, laid_flat, mixed }
+import ./samples { built, closest_fit, items, laid_flat, mixed }
 
 // This cut of a cube is a rectangle that's 1.15 times as long as it's wide.
-fn slanted_cut() -> Cut {
-  var rng = random.new(1)
-  Cut(Kind.cube.build(edit rng), Plane(30, 0, 0.0))
-}
+fn slanted_cut() -> Cut { Cut(built(:cube), Plane(30, 0, 0.0)) }
 
 fn first_polygon(mistake: Mistake) -> List<Point> {
   mistake.polygons(slanted_cut(), View(20, 50))[0]

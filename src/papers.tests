@@ -94,6 +94,24 @@ expect read_class("Bo,99999999999999999999,ABC") fails Refusal.bad_line(1, :unkn
 
 type ThreeAnswers = [Position?; 3]
 
+// The ways to write a student's line.
+data Line { name: Text, version: Version, zeros: Zeros, space: Space, answers: ThreeAnswers }
+type Zeros = Int where 0 <= it <= 2
+
+table Space | typed: Str {
+  without   | ""
+  plain     | " "
+  tab       | "\t"
+  no_break  | "\u{a0}"
+  bom       | "\u{feff}"
+}
+
+fn Line.written(self) -> Text {
+  letters = @answers.map(answer => if answer is some(it) { questions.letter(it) } else { "-" })
+  fields: List<Text> = [@name, "{"0".repeat(@zeros)}{@version}", letters.join("")]
+  fields.map(field => "{@space.typed}{field}{@space.typed}").join(",")
+}
+
 fn is_bad_name(name: Str) -> Bool {
   for character in name.replace("\t", " ").chars {
     _ = Title("a{character}a") catch _ { return true }
@@ -110,8 +128,7 @@ test "a class that's written down is read back whole, unless a name is bad" (
   for at, (words, is_second, answers) in class {
     name = "Seat {words.replace("\n", ",").replace("\r", ",").replace("\u{feff}", ",")} {at}"
     version: Version = if is_second { 2 } else { 1 }
-    letters = answers.map(answer => if answer is some(it) { questions.letter(it) } else { "-" })
-    line = "{name},{version},{letters.join("")}\n"
+    line = Line { name, version, zeros: 0, space: :without, answers }.written() + "\n"
     if is_bad_name(name) {
       expect refusal(file + line).starts_with("line {expected.size + 1}: ")
     } else {
@@ -125,24 +142,6 @@ test "a class that's written down is read back whole, unless a name is bad" (
   } else {
     read_class(file) == expected
   }
-}
-
-// The ways to write a student's line, for a quiz of four versions.
-data Line { name: Text, version: Version, zeros: Zeros, space: Space, answers: ThreeAnswers }
-type Zeros = Int where 0 <= it <= 2
-
-table Space | typed: Str {
-  without   | ""
-  plain     | " "
-  tab       | "\t"
-  no_break  | "\u{a0}"
-  bom       | "\u{feff}"
-}
-
-fn Line.written(self) -> Text {
-  letters = @answers.map(answer => if answer is some(it) { questions.letter(it) } else { "-" })
-  fields: List<Text> = [@name, "{"0".repeat(@zeros)}{@version}", letters.join("")]
-  fields.map(field => "{@space.typed}{field}{@space.typed}").join(",")
 }
 
 test "files that are joined give all their students, or are refused" (

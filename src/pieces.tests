@@ -1,6 +1,5 @@
-import ./catalog { Kind }
 import ./flat { rounding }
-import ./quizzes { Quiz }
+import ./samples { mixed }
 
 // This is only right for a closed surface whose faces all run counterclockwise.
 fn volume(faces: [Face]) -> F64 {
@@ -13,9 +12,7 @@ fn volume(faces: [Face]) -> F64 {
 }
 
 test "the pieces are closed, keep to their own halves and add up to the solid" (seed: Int) {
-  cut = Quiz { seed, count: 3, grade: none, kinds: copy Kind.all }.item(
-    seed.floor_mod(3)
-  ).question.cut
+  cut = mixed(seed, 3).item(seed.floor_mod(3)).question.cut
   (below, above) = (Piece.of(cut, :below), Piece.of(cut, :above))
   for piece in [below, above] {
     edges = piece.faces().flat_map(face => face.edges())

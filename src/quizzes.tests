@@ -1,4 +1,4 @@
-import ./samples { closest_fit, items, mixed }
+import ./samples { built, closest_fit, items, mixed }
 
 test "every solid has fair cuts at every tilt, and they're easy to find" {
   kind = each(Kind.all)
@@ -53,8 +53,7 @@ test "every question's picture is clear" (seed: Int) {
 test "the solid that's cut is the one that was dealt" {
   quiz = mixed(1, Kind.all.size)
   for index, item in items(quiz) {
-    var rng = random.new(1)
-    (expected, solid) = (item.kind.build(edit rng), item.question.cut.solid)
+    (expected, solid) = (built(item.kind), item.question.cut.solid)
     expect item.kind == quiz.kind_at(index)
     expect (solid.corners.size, solid.faces.size) == (expected.corners.size, expected.faces.size)
   }

@@ -1,10 +1,20 @@
-// Questions for other tests to look at, and what should be said about them.
+// Solids, cuts and questions for other tests to look at, and what should be said about them.
+import random
 import vectors { vec2 }
 import ./catalog { Kind }
+import ./cuts { Cut }
 import ./flat { Point }
 import ./names { polygon_name }
+import ./planes { Plane }
 import ./quizzes { Count, Item, Quiz }
-import ./solids { Vector }
+import ./solids { Solid, Vector }
+
+pub fn built(kind: Kind, seed: Int = 1) -> Solid {
+  var rng = random.new(seed)
+  kind.build(edit rng)
+}
+
+pub fn level_cut_of_cube() -> Cut { Cut(built(:cube), Plane(0, 0, 0.1)) }
 
 pub fn mixed(seed: Int, count: Count) -> Quiz {
   Quiz { seed, count, grade: none, kinds: copy Kind.all }

@@ -1,11 +1,5 @@
-import random
 import vectors { vec2, vec3 }
-import ./catalog { Kind }
-
-fn level_cut_of_cube() -> Cut {
-  var rng = random.new(1)
-  Cut(Kind.cube.build(edit rng), Plane(0, 0, 0.1))
-}
+import ./samples { built, level_cut_of_cube }
 
 test "a cube's silhouette is a square from the front, and a hexagon from above a corner" {
   corners = level_cut_of_cube().solid.corners
@@ -24,8 +18,7 @@ test "a view is refused if it hides the cut, gives it away or muddles the solid"
 
 test "a view is refused if it leaves a side of the cut too short to see" {
   // The two cuts differ only in size, so nothing else about the picture can tell them apart.
-  var rng = random.new(1)
-  pyramid = Kind.square_pyramid.build(edit rng)
+  pyramid = built(:square_pyramid)
   expect View(25, 25).shows_clearly(Cut(pyramid, Plane(0, 0, 0.6)))
   expect not View(25, 25).shows_clearly(Cut(pyramid, Plane(0, 0, 0.7)))
 }
