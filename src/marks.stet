@@ -4,7 +4,7 @@ import ./outlines { same_shape }
 import ./papers { Paper }
 import ./questions { Position }
 import ./quizzes { Item, Quiz }
-import ./versions { Version }
+import ./versions { Version, max_versions }
 
 pub type Mark = right | wrong(Mistake) | blank
 
@@ -26,7 +26,7 @@ fn mark_question(item: Item, papers: [Paper]) -> MarkedQuestion {
     agrees(result.marks[at], item.in_version(paper.version), paper.answers[item.number - 1])
   }
 
-  keys = List.filled_by(4, at => item.in_version(at + 1))
+  keys = List.filled_by(max_versions, at => item.in_version(at + 1))
   MarkedQuestion {
     offered: item.question.choices.filter_map(choice => choice.mistake),
     marks: papers.map(paper => mark(keys[paper.version - 1], paper.answers[item.number - 1])),

@@ -1,7 +1,6 @@
 // Lays questions out on SVG pages, which fit both A4 and Letter paper at 4 units to a millimeter.
 import markup
 import vectors { vec2 }
-import ./catalog { Kind }
 import ./figures
 import ./flat { Point }
 import ./grades { Grade }
@@ -37,6 +36,11 @@ const choice_width = 94.0
 
 // This many bytes of a footer fit across the page, with room to spare.
 const footer_line_size = 128
+
+// A longer footer breaks at the last space before this many bytes past its middle. Going back to a
+// space shortens the upper line, and the lower one needs a gap before the page's number. With the
+// longest footers that pages.tests measures, only 14 to 16 let both lines fit.
+const footer_break_past_middle = 15
 
 // `number` counts from 1. The items are in version 1's order, and any version is drawn from them.
 pub type Page { quiz: Quiz, number: Int, pub readonly items: List<Item> }
@@ -130,13 +134,13 @@ fn Page.version_label(self, version: Version) -> Html {
 }
 
 fn Page.footer(self, version: Version) -> Html {
-  words = description(@quiz, @quiz.label(version))
+  words = @quiz.description(@quiz.label(version))
   label = "Page {@number} of {page_count(@quiz)}"
   size = words.size + label.size
   if size <= footer_line_size { return bottom_line(words, label) }
 
   // Break at a space near the middle, since the longest footer needs most of both lines.
-  upper = words.first_bytes(size / 2 + 15).cut_last(' ').0
+  upper = words.first_bytes(size / 2 + footer_break_past_middle).cut_last(' ').0
   """
     <text class='small' x='8' y='993'>{upper}</text>
     {bottom_line(words[upper.size + 1..], label)}
@@ -148,16 +152,6 @@ fn bottom_line(left: Str, right: Str) -> Html {
     <text class='small' x='8' y='1006'>{left}</text>
     <text class='small' x='752' y='1006' text-anchor='end'>{right}</text>
     """
-}
-
-// Says all that's needed to make the quiz again, and which version this is if one is given. Solids
-// are spelled as --solid takes them.
-pub fn description(quiz: Quiz, version: Version?) -> Text {
-  which = if version is some(number) { " · version {number} of {quiz.versions}" } else { "" }
-  grades = quiz.grade?.name else "mixed grades"
-  words = "Quiz {quiz.seed}{which} · {quiz.count.with_noun("question", "questions")} · {grades}"
-  if quiz.kinds == Kind.all { return words }
-  "{words} · solids: {quiz.kinds.map(kind => kind.name.replace("_", "-")).join(", ")}"
 }
 
 fn quiz_row(item: Item) -> Html {

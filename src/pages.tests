@@ -1,3 +1,4 @@
+import ./catalog { Kind }
 import ./recognition { is_page }
 import ./samples { items, measure, mixed, words_in }
 
@@ -148,7 +149,7 @@ test "whichever solids a footer names, it's whole, on the page and clear of the 
     quiz = Quiz { ..mixed(seed, count), kinds, versions }
     texts = words_in(Page { quiz, number: page_count(quiz), items: [] }.footer(versions).text())
     lines = texts[..texts.size - 1]
-    expect lines.size <= 2 and lines.join(" ") == description(quiz, version)
+    expect lines.size <= 2 and lines.join(" ") == quiz.description(version)
     expect small_width(lines[0]) <= 752 - 8
     expect small_width(texts.last_items(2).join("    ")) <= 752 - 8
   }

@@ -24,6 +24,16 @@ pub fn Quiz.label(self, version: Version) -> Version? {
   if @versions == 1 { none } else { version }
 }
 
+// Says all that's needed to make the quiz again, and which version this is if one is given. Solids
+// are spelled as --solid takes them.
+pub fn Quiz.description(self, version: Version?) -> Text {
+  which = if version is some(number) { " · version {number} of {@versions}" } else { "" }
+  grades = @grade?.name else "mixed grades"
+  words = "Quiz {@seed}{which} · {@count.with_noun("question", "questions")} · {grades}"
+  if @kinds == Kind.all { return words }
+  "{words} · solids: {@kinds.map(kind => kind.name.replace("_", "-")).join(", ")}"
+}
+
 // A question as it's printed. `number` counts from 1.
 pub type Item { pub readonly number: Int, pub readonly kind: Kind, pub readonly question: Question }
   // No question is asked with a picture that hides the cut or gives it away.

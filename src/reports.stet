@@ -1,6 +1,5 @@
 // Words the report on a class's papers.
 import ./marks { Mark, MarkedQuestion, mark_quiz, shares }
-import ./pages { description }
 import ./papers { read_papers }
 import ./quizzes { Quiz }
 
@@ -8,7 +7,7 @@ import ./quizzes { Quiz }
 pub fn report(quiz: Quiz, file: Str) -> List<Text> uses nothing {
   papers = read_papers(file, quiz)
   questions = mark_quiz(quiz, papers)
-  var lines: List<Text> = [description(quiz, none), "Students"]
+  var lines: List<Text> = [quiz.description(none), "Students"]
   for at, paper in papers {
     lines.push(student_line(paper.name, questions.map(question => question.marks[at])))
   }

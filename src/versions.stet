@@ -1,7 +1,9 @@
 // The versions of a quiz have the same questions, with their choices in different orders.
 
+pub const max_versions = 4
+
 // A version's number, or how many versions a quiz has.
-pub type Version = Int where 1 <= it <= 4, "must be from 1 to 4"
+pub type Version = Int where 1 <= it <= max_versions, "must be from 1 to 4"
 
 // Returns how many places to the right a version moves a question's choices. `number` counts
 // from 1.
