@@ -1,8 +1,8 @@
 // A new quiz replaces the old one's pages, and leaves the rest of its folder alone.
 // in_the_way.tests has the runs that are refused, and interruptions.tests those that are disturbed.
-import server/scenarios { read_file, remove_file, run_command, write_file }
+import server/scenarios { CommandResult, read_file, remove_file, run_command, write_file }
 import ./main { with_tool }
-import ./runs { FewPages, pages_in, saved }
+import ./runs { FewPages, names_in, pages_in, saved }
 
 test "it saves a page for every four questions, and a seed repeats them" with scenarios {
   with_tool(() => {
@@ -20,6 +20,24 @@ test "a folder's path can end in a slash or a dot" with scenarios {
   with_tool(() => {
     expect run_command("week1{each("/", "/.", "/./")} -s 1 -n 1") == run_command("fresh -s 1 -n 1")
     expect pages_in("week1") == pages_in("fresh")
+  })
+}
+
+test "the default quiz takes four files, in a folder that's made for it" with scenarios {
+  with_tool(() => {
+    answers = """
+      Quiz 7
+      1. A  trapezoid (pentagonal pyramid, easy)
+      2. B  trapezoid (square pyramid, easy)
+      3. B  trapezoid (square frustum, easy)
+      4. D  rectangle (rectangular prism, medium)
+      5. A  rectangle (cube, medium)
+      6. D  hexagon (hexagonal prism, medium)
+      7. A  hexagon (cube with a pyramid roof, hard)
+      8. C  scalene triangle (triangular prism, hard)
+      """
+    expect run_command("week1/. -s 7") == CommandResult { stdout: answers + "\n" }
+    expect names_in("week1") == ["key-1.svg", "key-2.svg", "quiz-1.svg", "quiz-2.svg"]
   })
 }
 

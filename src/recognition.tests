@@ -4,7 +4,7 @@ import server/scenarios { read_file, read_file_bytes, remove_file, run_command, 
 import ./drawings { Drawing }
 import ./main { with_tool }
 import ./pages { Page }
-import ./runs { expect_refused, names_in, pages_in, saved }
+import ./runs { expect_quiz, expect_refused, names_in, pages_in, saved }
 import ./samples { mixed }
 
 test "a file is a page just if its outermost element has a page's title or comment" (
@@ -80,6 +80,23 @@ test "a page is replaced even if it's cut short, or an editor has saved it anoth
   })
 }
 
+test "a key is replaced even if it has gained a DOCTYPE, a comment and a reference" with scenarios {
+  with_tool(() => {
+    write_file(
+      "week1/key-1.svg",
+      "<!DOCTYPE svg PUBLIC '-//W3C//DTD SVG 1.1//EN' 'svg11.dtd'>\n<!-- Edited -->\n<svg xmlns='http://www.w3.org/2000/svg' id='a>b'><title>What the Slice Shows&#58; Key</title></svg>\n",
+    )
+
+    answers = """
+      Quiz 7
+      1. A  trapezoid (pentagonal pyramid, easy)
+      2. B  quadrilateral (square pyramid, medium)
+      """
+    expect_quiz("week1", "-s 7 -n 2", answers, 2)
+    expect saved("week1/key-1.svg") == Page(mixed(7, 2), 1).key_svg(1)
+  })
+}
+
 test "a drawing isn't taken for a page because it has the quiz's title" with scenarios {
   with_tool(() => {
     options = "-s 7 --title 'Nets of a cube'"
@@ -95,6 +112,14 @@ test "a drawing isn't taken for a page because its title begins like a page's" w
     cones = "<svg xmlns='http://www.w3.org/2000/svg'><title>What the Slice Shows Us About Cones</title><circle r='9'/></svg>\n"
     for name in ["quiz-1.svg", "quiz-9.svg"] { write_file("week1/{name}", cones) }
     expect_refused("week1", "-s 1 -n 4", "quiz-1.svg")
+  })
+}
+
+test "a drawing isn't taken for a page because its second title is a page's" with scenarios {
+  with_tool(() => {
+    poster = "<svg xmlns='http://www.w3.org/2000/svg'><title>Poster</title><title>What the Slice Shows: Key</title></svg>\n"
+    write_file("week1/key-1.svg", poster)
+    expect_refused("week1", "-s 7 -n 2", "key-1.svg")
   })
 }
 

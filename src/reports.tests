@@ -62,6 +62,32 @@ test "an untidy file is marked, under the quiz's grade and solids" with scenario
   })
 }
 
+test "names that differ only in their kind of space are two students" with scenarios {
+  with_tool(() => {
+    class = "Seat 1,02,ab\u{a0}cd\r\u{feff}Seat\u{a0}1,1,DCBA\r\r\tSeat 3\u{a0},2,B-\tAA\r"
+    expected = """
+      Quiz 21 · 4 questions · easy · solids: house, octahedron
+      Students
+      Seat 1: 2 of 4 (Q2 front silhouette, Q3 foreshortened)
+      Seat\u{a0}1: 2 of 4 (Q2 foreshortened, Q4 missed face)
+      Seat 3: 1 of 4 (Q1 own face, Q2 blank, Q4 extra face)
+      Questions
+      Q1: 2 of 3 (own face 1)
+      Q2: 0 of 3 (foreshortened 1, front silhouette 1, blank 1)
+      Q3: 2 of 3 (foreshortened 1)
+      Q4: 1 of 3 (missed face 1, extra face 1)
+      Mistakes
+      own face: 1 of 3
+      missed face: 1 of 3
+      foreshortened: 2 of 11
+      extra face: 1 of 6
+      front silhouette: 1 of 8
+      """
+    options = "-s 21 -n 4 --grade easy --solid octahedron --solid house --versions 2"
+    expect mark_class("week1", options, class) == CommandResult { stdout: expected + "\n" }
+  })
+}
+
 test "other names with commas and numbers are marked, and so is one with a tab" with scenarios {
   with_tool(() => {
     class = "3,Desk 1,2,1,ABC\nDesk 2,12,row 1,2,A-B\nDesk\t3,1,DDD\n"
@@ -111,6 +137,27 @@ test "a bad line or a file with no students gets no report" with scenarios {
   })
 }
 
+test "the first bad line is named, whether its name is repeated or its version is unknown"
+    with scenarios {
+  with_tool(() => {
+    (options, class, message) = each(
+      (
+        "-s 7 -n 3",
+        "Si\u{e8}ge 1,1,ABC\nSi\u{e8}ge 2,1,ABD\nSie\u{300}ge 1,1,DDD\n",
+        "line 3: the name \"Sie\u{300}ge 1\" is repeated",
+      ),
+      (
+        "-s 7 -n 3 --versions 2",
+        "Seat 1,2,BDB\nSeat 2,3,ABC\nSeat 3,1,ABE\n",
+        "line 2: there's no version 3 with --versions 2",
+      ),
+    )
+
+    expect mark_class("week1", options, class)
+      == CommandResult { exit_code: 1, stderr: "slice: {message}\n" }
+  })
+}
+
 test "a short line is refused at once, however long the quiz is" with scenarios {
   with_tool(() => {
     expect mark_class("week1", "-s 7 -n {Int.max_value()}", "Ann,1,A").exit_code == 1
@@ -155,6 +202,13 @@ test "marking needs a seed and no folder, and making a quiz still needs a folder
 
     stderr = "slice: too few arguments for FOLDER: expected 1 (see --help)\n"
     expect run_command("-s 7") == CommandResult { exit_code: 2, stderr }
+  })
+}
+
+test "marking with a folder doesn't make the folder" with scenarios {
+  with_tool(() => {
+    refused = mark_class("class", "class/week1 -s 7 -n 3", "Seat 1,1,ABC\n")
+    expect refused.exit_code == 2 and refused.stdout == "" and refused.stderr.contains("FOLDER")
   })
 }
 

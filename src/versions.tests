@@ -3,7 +3,7 @@ import server/scenarios { CommandResult, main_host, read_file, run_command }
 import ./main { with_tool }
 import ./pages { Page }
 import ./quizzes { Quiz }
-import ./runs { names_in, pages_in }
+import ./runs { expect_quiz, names_in, pages_in }
 import ./samples { mixed }
 
 test "four versions have a quiz, a key and a printed letter each, and one version replaces them"
@@ -28,6 +28,36 @@ test "four versions have a quiz, a key and a printed letter each, and one versio
     expect run_command("week1 -s 7 -n 1 --versions 1") == single
     expect names_in("week1") == ["key-1.svg", "quiz-1.svg"]
     expect run_command("plain -s 7 -n 1") == single and pages_in("plain") == pages_in("week1")
+  })
+}
+
+test "every page of a longer quiz is saved in every version, under its grade and title"
+    with scenarios {
+  with_tool(() => {
+    answers = """
+      -- Unit 4 --
+      Quiz 5
+      1. D A B  quadrilateral (regular octahedron, medium)
+      2. D B C  scalene triangle (regular tetrahedron, medium)
+      3. D C A  trapezoid (triangular prism, medium)
+      4. A B C  quadrilateral (pentagonal prism, medium)
+      5. A C D  hexagon (hexagonal prism, medium)
+      6. A D B  parallelogram (cube, medium)
+      7. C D A  trapezoid (square pyramid, medium)
+      8. A C D  rectangle (rectangular prism, medium)
+      9. A D B  isosceles triangle (triangular bipyramid, medium)
+      10. D A B  quadrilateral (square frustum, medium)
+      11. D B C  rectangle (cube with a pyramid roof, medium)
+      12. B A C  pentagon (pentagonal pyramid, medium)
+      13. D A B  pentagon (hexagonal pyramid, medium)
+      14. C A B  parallelogram (cube with a pyramid roof, medium)
+      """
+    expect_quiz(
+      "week1",
+      "-s 5 -n 14 --grade medium --versions 3 --title '-- Unit 4 --'",
+      answers,
+      24,
+    )
   })
 }
 
