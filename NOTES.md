@@ -28,68 +28,73 @@
 17. Nothing in a class's file can command my terminal, through a report or a message.
 
 ## Other rules
+
+### Questions
 - Size isn't part of shape. Every choice is drawn equally wide, so a larger or smaller copy of the
   cut is never offered as a wrong choice.
-- An upright cut isn't slanted. Slant is the angle from level or from upright, whichever is nearer,
-  with the solid standing as it's drawn.
-- Shapes with different numbers of sides count as different, however near their outlines lie.
-- The sheet is drawn as a ruled square, and is seen neither edge on nor squarely.
-- The foreshortened cut is always a choice, so counting sides is never enough. A silhouette is tried
-  next. A mistake that gives an unreadable shape, or one like another choice, makes way for another.
-- Only the foreshortened cut may have the same name as the true cut, as in two trapezoids.
+- The sheet is drawn as a ruled square.
+- After the foreshortened cut, a silhouette is tried as a wrong choice. A mistake that gives an
+  unreadable shape, or one like another choice, makes way for another.
+- Only the foreshortened cut may have the same name as the true cut, as in two trapezoids. It has as
+  many sides, so counting sides is never enough.
 - A choice stands upright on a side if it's symmetric that way, and otherwise on its longest side.
 - The key's name for a cut is exact, so a cut that's nearly square is called a rectangle.
 - No solid comes up again until all that were asked for have had a turn.
-- A footer spells solids as `--solid` takes them, once each, in the order of `--help`. It names none
-  if all 13 are in use. A long one takes two lines, and is never shortened or set smaller.
 - Version 2 moves the choices of questions 1, 2 and 3 one, two and three places right, with D wrapping
   to A, and so on in threes. Version 3 goes two, three, one, and version 4 three, one, two.
-- A quiz with one version has no version in its names, its headings or its footers.
-- A title is also refused if it has a line or paragraph separator, a control that overrides, embeds or
-  isolates a direction of writing, U+FFFE or U+FFFF, which no SVG file can hold, or bytes that aren't
-  UTF-8. Joiners and the left-to-right and right-to-left marks are kept. It may begin with a dash.
-- A tab or a line break at either end of a title is refused. No-break and other wide or narrow spaces
-  there are dropped.
+
+### Footers and titles
+- A footer spells solids as `--solid` takes them, once each, in the order of `--help`. It names none
+  if all 13 are in use. A long one takes two lines, and is never shortened or set smaller.
+- These can't be printed, in a title or a name: an ASCII or Latin-1 control character, a line or
+  paragraph separator, a control that overrides, embeds or isolates a direction of writing, U+FFFE,
+  U+FFFF and bytes that aren't UTF-8. Joiners and the left-to-right and right-to-left marks can.
+- Spaces of any width at either end of a title are dropped. It's then refused if it's blank, is too
+  long or has something that can't be printed, even a tab or a line break at an end. It may begin
+  with a dash.
 - Spaces inside a title are all kept, though a browser's tab shows a run of them as one.
 - A wide title is set smaller, down to the footer's size, and then narrower. One that piles more than
   two accents on a letter is set as small as it takes to stay above the instructions.
-- A file is removed as an old page only if it has a page's exact name, such as `key-9.svg` or
-  `key-v4-9.svg` (v1 to v4), and is a page by README.md's rule. Links, folders and copies such as
-  `key-9.svg.bak` stay.
+
+### Folders
+- A page's name has to be exact, such as `key-9.svg` or `key-v4-9.svg` (v1 to v4), so a copy such as
+  `key-9.svg.bak` stays. A link or a folder is never a page.
 - A drawing's title is all the text in its `<title>`, with references such as `&#58;` read as their
   characters. Case and spaces count, even at either end. An entity from a DOCTYPE isn't looked up.
 - A page can be in UTF-8, in an encoding such as Latin-1, or in UTF-16 with a byte order mark. It can
   have a DOCTYPE or comments before its `<svg>`, but no words.
-- Anything else is in the way if the new quiz or its key needs its name, even an empty or unreadable
-  file or a broken link. On a disk that ignores case, that includes `Quiz-1.svg`. What a stopped save
-  left behind is never in the way.
-- A refused run exits with 1, and prints nothing on standard output. Its message names the first
-  thing in the way, by version and then by page number, with the quiz before the key.
+- Even an empty or unreadable file or a broken link can be in the way, and so can `Quiz-1.svg` on a
+  disk that ignores case. What a stopped save left behind never is. The message names the first thing
+  in the way, by version and then by page number, with the quiz before the key.
 - If nothing is in the way, an unreadable file with a page's name still stops a run, even one that
   doesn't need the name. It could be an old page, and leaving that would break rule 7.
 - If something takes a page's name while a run is under way, it stays, and the save fails there.
 - The old quiz is removed before the new one is saved, so permissions that were set on a page aren't
   kept. A second run in the same folder waits for the first.
 - A run finishes in the folder that it opened, even if that's renamed or its link is pointed elsewhere,
-  and even while it waits for another run. If that folder is removed, it stops and exits with 1.
-- The exit code is 2 for a wrong option, and 1 if a page can't be saved or a file with a page's name
-  can't be read or removed. Pages that were saved before the failure stay.
+  and even while it waits for another run. If that folder is removed, the save fails.
 - The answers are printed once saving is over, so `| head` can't cut a quiz short. After a failure,
-  they're printed for the pages whose quiz and key were saved in every version.
-- `--mark` without a seed, or with a folder, exits with 2.
-- In a file to mark, blank lines, byte order marks, spaces around a field and spaces among the answers
-  are ignored. Tabs and no-break spaces are spaces. A line ends with LF, CR LF or CR alone.
-- A line to mark always gives its version, even if the quiz has only one.
-- A line is bad if it lacks a field, or has an empty or repeated name, a version that the quiz lacks,
-  another character among its answers, or too many or too few. A name is repeated even if its
-  accents are encoded another way, but `Seat 2` and `seat 2` are two students.
-- A line is bad, as it may hold two students, if its name has just a number from 1 to 4 between two
-  commas, however many versions the quiz has. The number is read as a version is, so `01` counts.
-- A name's characters are checked after the spaces around it are dropped, so a form feed or a line
-  separator at either end is ignored. A message that quotes a field escapes its control characters.
-- A bad line exits with 1 and prints no report. The message says what's wrong with the first one, as
-  "line 3", counting every line. A file that's unreadable, isn't UTF-8 or has no students exits with 1.
+  the pages that were saved stay, and answers are printed for those whose quiz and key were saved in
+  every version. A run that's refused prints nothing on standard output.
+
+### Marking
+- A line ends with LF, CR LF or CR alone. Blank lines and byte order marks are ignored, and so is any
+  white space around a field or among the answers, such as a tab, a no-break space or a form feed.
+  Inside a name, spaces and tabs are kept as they're typed.
+- Besides README.md's rules on names, a line is bad if it lacks a field, or has an empty name, a
+  version that the quiz lacks, another character among its answers, or too many or too few. The
+  message is about the first bad line, as "line 3", counting every line. It escapes any control
+  character that it quotes.
+- A name is repeated even if its accents are encoded another way, but `Seat 2` and `seat 2` are two
+  students. A number between a name's commas is read as a version is, so `01` counts, and 1 to 4 are
+  refused however many versions the quiz has.
 - A report lists a question's mistakes by count, largest first, with blanks last. It lists the quiz's
-  mistakes by their exact share of the answers that weren't blank and had them on offer, highest
-  first. Both leave out what nobody chose. Ties go in this order: foreshortened, silhouette, front
-  silhouette, own face, evened out, missed face, extra face.
+  mistakes by their exact share, highest first. Both leave out what nobody chose. Ties go in this
+  order: foreshortened, silhouette, front silhouette, own face, evened out, missed face, extra face.
+
+### Exit codes
+- The code is 2 for a wrong option. That includes a refused title, and `--mark` without a seed or
+  with a folder.
+- It's 1 if something is in the way, a page can't be saved, or a file with a page's name can't be
+  read or removed. It's also 1 if a file to mark is unreadable, isn't UTF-8, or has a bad line or no
+  students.
